@@ -1,0 +1,18 @@
+# Notes
+
+## Open questions about the spec
+- **May the book open between its prices?** The spec compares the published price with "any other price in the book", so only the limits of resting orders are considered. A buy at 102 and a sell at 98 open at one of those, even if the reference is 100. Some exchanges would open at 100.
+- **What if the book has only market orders?** It then has no prices, so they match at the reference price.
+- **What is market pressure when tied prices disagree?** Some may leave buyers over, and others sellers. The highest of the first kind and the lowest of the second stay in, and the reference decides between those two. Taking the nearest of them all could leave an order unfilled that offered a better price than the opening one.
+- **What if two prices are equally near the reference?** The higher one is published.
+
+## Rules that must always hold
+1. Each level's recorded quantity equals the sum of the resting orders at that level.
+2. Cancelling an unknown order, or one already cancelled, is refused and leaves the book unchanged.
+3. The published price matches at least as much volume as any other price in the book, and among those with equal volume no price has a smaller imbalance.
+4. A tie that's left goes to the side under market pressure, and then to the price nearest the reference.
+5. What's published is never stale: its volume is what the resting orders would match at its price, and there's a price whenever anything could match.
+6. Nobody whose limit is better than the published price would be left unfilled.
+
+## Other rules
+- Prices may be zero or negative, as they are in some markets.
