@@ -1,0 +1,91 @@
+// The quantity that rests at each price level, and in market orders.
+import ./orders { Kind, Order, Price, Side }
+
+pub type Total = Int where it >= 0
+
+pub data Totals { buy: Total = 0, sell: Total = 0 }
+
+pub fn Totals.on(self, side: Side) -> Total {
+  match side {
+    :buy => @buy
+    :sell => @sell
+  }
+}
+
+fn Totals.change(edit self, side: Side, by_quantity: Int) {
+  match side {
+    :buy => @buy += by_quantity
+    :sell => @sell += by_quantity
+  }
+}
+
+// Nothing trades before the open, so buys and sells can rest at the same price.
+pub data Level { price: Price, totals: Totals }
+
+pub type Depth {
+  pub readonly levels: List<Level> = [],  // from the lowest price to the highest
+  pub readonly market: Totals = Totals {},
+  pub readonly overall: Totals = Totals {},
+}
+  claim every i in 0..@levels.size {
+    every j in i + 1..@levels.size { @levels[i].price < @levels[j].price }
+  }
+
+  claim every level in @levels { level.totals.buy > 0 or level.totals.sell > 0 }
+  claim @overall.buy == @market.buy + @levels.sum(level => level.totals.buy)
+  claim @overall.sell == @market.sell + @levels.sum(level => level.totals.sell)
+
+pub fn Depth.new() -> Depth { Depth {} }
+
+// Returns the index of the first level at or above `price`, or the number of levels if none is.
+pub fn Depth.position(self, price: Price) -> Size {
+  claim result <= @levels.size
+  claim every i, level in @levels { (i < result) == (level.price < price) }
+
+  @levels.partition_point(level => level.price < price)
+}
+
+// Returns the quantity that's recorded for one side, at one price or in market orders.
+pub fn Depth.quantity(self, side: Side, kind: Kind) -> Total {
+  :limit(price) = kind else return @market.on(side)
+  if @levels.get(@position(price)) is some(level) and level.price == price {
+    level.totals.on(side)
+  } else {
+    0
+  }
+}
+
+// Whether the order's side would still add up to an Int. Every other sum is a part of that one.
+pub fn Depth.has_room_for(self, order: Order) -> Bool {
+  order.quantity <= Int.max_value() - @overall.on(order.side)
+}
+
+pub fn Depth.add(edit self, order: Order) {
+  require @has_room_for(order)
+
+  match order.kind {
+    :market => @market.change(order.side, order.quantity)
+    :limit(price) => {
+      at = @position(price)
+      if @levels.get(at)?.price != price { @levels.insert(at, Level { price, totals: Totals {} }) }
+      @levels[at].totals.change(order.side, order.quantity)
+    }
+  }
+
+  @overall.change(order.side, order.quantity)
+}
+
+pub fn Depth.remove(edit self, order: Order) {
+  require order.quantity <= @quantity(order.side, order.kind)
+
+  match order.kind {
+    :market => @market.change(order.side, -order.quantity)
+    :limit(price) => {
+      at = @position(price)
+      @levels[at].totals.change(order.side, -order.quantity)
+      if @levels[at].totals == Totals {} { @levels.remove(at) }
+    }
+  }
+
+  @overall.change(order.side, -order.quantity)
+}

@@ -1,0 +1,46 @@
+fn limit(side: Side, quantity: Int, price: Price) -> Order {
+  Order { side, quantity, kind: :limit(price) }
+}
+
+test "levels are kept in order of price, with both sides at each" {
+  var depth = Depth.new()
+  depth.add(limit(:buy, 5, 10.5))
+  depth.add(limit(:sell, 7, 9))
+  depth.add(limit(:sell, 2, 10.5))
+  depth.add(limit(:buy, 1, 10.5))
+  expect depth.levels == [
+    Level { price: 9, totals: Totals { sell: 7 } },
+    Level { price: 10.5, totals: Totals { buy: 6, sell: 2 } },
+  ]
+
+  expect depth.quantity(:buy, :limit(10.5)) == 6
+  expect depth.quantity(:buy, :limit(each(8, 9, 10, 11))) == 0
+  expect depth.overall == Totals { buy: 6, sell: 9 }
+}
+
+test "a level goes when both of its sides are empty" {
+  var depth = Depth.new()
+  depth.add(limit(:buy, 5, 10))
+  depth.add(limit(:sell, 2, 10))
+  depth.remove(limit(:buy, 5, 10))
+  expect depth.levels == [Level { price: 10, totals: Totals { sell: 2 } }]
+  depth.remove(limit(:sell, 2, 10))
+  expect depth == Depth.new()
+}
+
+test "market orders make no level" {
+  order = Order { side: each(Side.all), quantity: 4, kind: :market }
+  var depth = Depth.new()
+  depth.add(order)
+  expect depth.levels.is_empty() and depth.quantity(order.side, :market) == 4
+  depth.remove(order)
+  expect depth == Depth.new()
+}
+
+test "each side has room up to the largest Int" {
+  var depth = Depth.new()
+  depth.add(limit(:buy, Int.max_value() - 1, 10))
+  expect depth.has_room_for(limit(:buy, 1, 11))
+  expect not depth.has_room_for(limit(:buy, 2, 11))
+  expect depth.has_room_for(limit(:sell, Int.max_value(), 11))
+}

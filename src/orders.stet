@@ -1,0 +1,10 @@
+// What an order is.
+
+pub type Price = Decimal(8)
+pub type Quantity = Int where it >= 1
+pub type Side = buy | sell
+
+// A market order trades at any price, and a limit order at its price or a better one.
+pub type Kind = market | limit(Price)
+
+pub data Order { side: Side, quantity: Quantity, kind: Kind }
