@@ -35,6 +35,22 @@ pub type Depth {
   claim @overall.buy == @market.buy + @levels.sum(level => level.totals.buy)
   claim @overall.sell == @market.sell + @levels.sum(level => level.totals.sell)
 
+// What `quantity` returns, written as a sum so that a proof can follow it through a change.
+pub spec fn Depth.recorded(self, side: Side, kind: Kind) -> Int {
+  :limit(price) = kind else return @market.on(side)
+  @levels.sum(level => if level.price == price { level.totals.on(side) } else { 0 })
+}
+
+// Whether the order's own side and level changed by `change`, and no other did.
+spec fn is_changed_by(before: Depth, after: Depth, order: Order, change: Int) -> Bool {
+  every side: Side {
+    every kind: Kind {
+      after.recorded(side, kind) - before.recorded(side, kind)
+        == if side == order.side and kind == order.kind { change } else { 0 }
+    }
+  }
+}
+
 pub fn Depth.new() -> Depth { Depth {} }
 
 // Returns the index of the first level at or above `price`, or the number of levels if none is.
@@ -47,6 +63,8 @@ pub fn Depth.position(self, price: Price) -> Size {
 
 // Returns the quantity that's recorded for one side, at one price or in market orders.
 pub fn Depth.quantity(self, side: Side, kind: Kind) -> Total {
+  claim result == @recorded(side, kind)
+
   :limit(price) = kind else return @market.on(side)
   if @levels.get(@position(price)) is some(level) and level.price == price {
     level.totals.on(side)
@@ -61,7 +79,8 @@ pub fn Depth.has_room_for(self, order: Order) -> Bool {
 }
 
 pub fn Depth.add(edit self, order: Order) {
-  require @has_room_for(order)
+  proved require @has_room_for(order)
+  claim is_changed_by(old self, self, order, order.quantity)
 
   match order.kind {
     :market => @market.change(order.side, order.quantity)
@@ -76,7 +95,8 @@ pub fn Depth.add(edit self, order: Order) {
 }
 
 pub fn Depth.remove(edit self, order: Order) {
-  require order.quantity <= @quantity(order.side, order.kind)
+  proved require order.quantity <= @quantity(order.side, order.kind)
+  claim is_changed_by(old self, self, order, -order.quantity)
 
   match order.kind {
     :market => @market.change(order.side, -order.quantity)
