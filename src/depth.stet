@@ -1,5 +1,5 @@
 // The quantity that rests at each price level, and in market orders.
-import ./orders { Kind, Order, Price, Side }
+import ./orders { Kind, Order, Price, Side, accepts }
 
 pub type Total = Int where it >= 0
 
@@ -41,12 +41,29 @@ pub spec fn Depth.recorded(self, side: Side, kind: Kind) -> Int {
   @levels.sum(level => if level.price == price { level.totals.on(side) } else { 0 })
 }
 
+// The quantity on one side that's willing to trade at a price.
+pub spec fn Depth.willing(self, side: Side, price: Price) -> Int {
+  @market.on(side) + @levels.sum(level => {
+    if accepts(side, :limit(level.price), price) { level.totals.on(side) } else { 0 }
+  })
+}
+
 // Whether the order's own side and level changed by `change`, and no other did.
 spec fn is_changed_by(before: Depth, after: Depth, order: Order, change: Int) -> Bool {
   every side: Side {
     every kind: Kind {
       after.recorded(side, kind) - before.recorded(side, kind)
         == if side == order.side and kind == order.kind { change } else { 0 }
+    }
+  }
+}
+
+// The same for the quantity that's willing to trade, at each price that the order accepts.
+spec fn is_willing_changed_by(before: Depth, after: Depth, order: Order, change: Int) -> Bool {
+  every side: Side {
+    every price: Price {
+      after.willing(side, price) - before.willing(side, price)
+        == if side == order.side and accepts(side, order.kind, price) { change } else { 0 }
     }
   }
 }
@@ -81,6 +98,7 @@ pub fn Depth.has_room_for(self, order: Order) -> Bool {
 pub fn Depth.add(edit self, order: Order) {
   proved require @has_room_for(order)
   claim is_changed_by(old self, self, order, order.quantity)
+  claim is_willing_changed_by(old self, self, order, order.quantity)
 
   match order.kind {
     :market => @market.change(order.side, order.quantity)
@@ -97,6 +115,7 @@ pub fn Depth.add(edit self, order: Order) {
 pub fn Depth.remove(edit self, order: Order) {
   proved require order.quantity <= @quantity(order.side, order.kind)
   claim is_changed_by(old self, self, order, -order.quantity)
+  claim is_willing_changed_by(old self, self, order, -order.quantity)
 
   match order.kind {
     :market => @market.change(order.side, -order.quantity)

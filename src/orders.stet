@@ -8,3 +8,12 @@ pub type Side = buy | sell
 pub type Kind = market | limit(Price)
 
 pub data Order { side: Side, quantity: Quantity, kind: Kind }
+
+// Whether an order of this side and kind is willing to trade at `price`.
+pub fn accepts(side: Side, kind: Kind, price: Price) -> Bool {
+  :limit(limit) = kind else return true
+  match side {
+    :buy => price <= limit
+    :sell => price >= limit
+  }
+}

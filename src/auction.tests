@@ -1,0 +1,37 @@
+import ./orders { Order, Side }
+
+type Tick = Int where 0 <= it <= 12
+type Lots = Int where 1 <= it <= 3
+
+// Adds up the demand and supply at a price from scratch.
+fn quote_at(depth: Depth, price: Price) -> Quote {
+  Quote {
+    price,
+    demand: depth.market.buy + depth.levels.filter(l => l.price >= price).sum(l => l.totals.buy),
+    supply: depth.market.sell + depth.levels.filter(l => l.price <= price).sum(l => l.totals.sell),
+  }
+}
+
+test "from any start, the search ends at the level that beats all the others" (
+  placed: List<(Side, Lots, Tick?)>,
+  reference: Tick,
+) {
+  var depth = Depth.new()
+  for (side, quantity, tick) in placed {
+    depth.add(Order {
+      side,
+      quantity,
+      kind: if tick is some(n) { :limit(Price(n)) } else { :market },
+    })
+  }
+
+  var expected = quote_at(depth, depth.levels.first()?.price else Price(reference))
+  for level in depth.levels {
+    quote = quote_at(depth, level.price)
+    if quote.beats(expected, Price(reference)) { expected = quote }
+  }
+
+  for start in -1..=13 {
+    expect best_quote(depth, quote_at(depth, Price(start)), Price(reference)) == expected
+  }
+}
