@@ -1,8 +1,10 @@
-// The order book before the open. Orders rest in it until they're cancelled, and none of them
-// trade.
+// The order book before the open, and the price at which it would open if the auction ended now.
+// Orders rest in it until they're cancelled, and none of them trade.
 import idmap { Id, IdMap }
+import ./auction
 import ./depth { Depth }
-import ./orders { Kind, Order, Side }
+import ./orders { Kind, Order, Price, Side }
+import ./quotes { Quote }
 
 // An id belongs to the book that gave it out, which never gives it out again.
 pub type OrderId = Id<Order>
@@ -12,7 +14,12 @@ pub table Refusal   | message: Str {
   too_much_quantity | "that side's total quantity would be too large"
 }
 
-pub type Book { pub readonly orders: IdMap<Order>, pub readonly depth: Depth }
+pub type Book {
+  pub readonly reference: Price,
+  pub readonly orders: IdMap<Order>,
+  pub readonly depth: Depth,
+  best: Quote,  // kept even while nothing would match, since the next search starts from it
+}
   // Each level's recorded quantity equals the sum of the resting orders at that level.
   claim every side: Side {
     every kind: Kind {
@@ -24,10 +31,17 @@ pub spec fn resting(orders: [Order], side: Side, kind: Kind) -> Int {
   orders.sum(order => if order.side == side and order.kind == kind { order.quantity } else { 0 })
 }
 
-pub fn Book.new() -> Book {
-  claim result.orders.size() == 0
+pub fn Book.new(reference: Price) -> Book {
+  claim result.orders.size() == 0 and result.reference == reference
 
-  Book { orders: IdMap.new(), depth: Depth.new() }
+  best = Quote { price: reference, demand: 0, supply: 0 }
+  Book { reference, orders: IdMap.new(), depth: Depth.new(), best }
+}
+
+// Returns the indicative opening price and what would match there, or none if nothing would match
+// at any price.
+pub fn Book.indicative(self) -> Quote? {
+  if @best.volume() > 0 { @best } else { none }
 }
 
 // Adds an order, and returns the id to cancel it by.
@@ -46,6 +60,7 @@ pub fn Book.add(edit self, order: Order) -> OrderId {
 
   if not @depth.has_room_for(order) { fail Refusal.too_much_quantity }
   @depth.add(order)
+  @best = auction.best_quote(@depth, @best.changed_by(order, order.quantity), @reference)
   @orders.add(order)
 }
 
@@ -60,4 +75,5 @@ pub fn Book.cancel(edit self, id: OrderId) {
 
   order = @orders.remove(id) else fail Refusal.not_resting
   @depth.remove(order)
+  @best = auction.best_quote(@depth, @best.changed_by(order, -order.quantity), @reference)
 }

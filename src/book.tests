@@ -1,11 +1,9 @@
-import ./orders { Price }
-
 fn limit(side: Side, quantity: Int, price: Price) -> Order {
   Order { side, quantity, kind: :limit(price) }
 }
 
 test "a cancel takes away only its own order" {
-  var book = Book.new()
+  var book = Book.new(10)
   first = book.add(limit(:buy, 5, 10))
   second = book.add(limit(:buy, 3, 10))
   _ = book.add(limit(:sell, 2, 9))
@@ -16,7 +14,7 @@ test "a cancel takes away only its own order" {
 }
 
 test "a second cancel is refused, even after a new order has taken the first one's place" {
-  var book = Book.new()
+  var book = Book.new(10)
   id = book.add(limit(:buy, 5, 10))
   book.cancel(id)
   newer = book.add(limit(:buy, 5, 10))
@@ -25,7 +23,7 @@ test "a second cancel is refused, even after a new order has taken the first one
 }
 
 test "an id that was never given out is refused" (number: u64) {
-  var book = Book.new()
+  var book = Book.new(10)
   id = book.add(limit(:buy, 5, 10))
   if number == id.number() { return }
   expect book.cancel(Id.from_number<Order>(number)) fails :not_resting
@@ -33,10 +31,50 @@ test "an id that was never given out is refused" (number: u64) {
 }
 
 test "an order that would overflow its side is refused until there's room" {
-  var book = Book.new()
+  var book = Book.new(10)
   huge = book.add(limit(:buy, Int.max_value(), 10))
   expect book.add(limit(:buy, 1, 11)) fails :too_much_quantity
   expect book.orders.size() == 1 and book.depth.levels.size == 1
   book.cancel(huge)
   _ = book.add(limit(:buy, 1, 11))
+}
+
+fn market(side: Side, quantity: Int) -> Order { Order { side, quantity, kind: :market } }
+
+fn published(orders: [Order], reference: Price) -> Quote? {
+  var book = Book.new(reference)
+  for order in orders { _ = book.add(order) }
+  book.indicative()
+}
+
+test "there's no price until something would match" {
+  expect published([], 10) is none
+  expect published([market(:buy, 5), limit(:buy, 5, 10)], 10) is none
+  expect published([limit(:buy, 5, 9), limit(:sell, 5, 11)], 10) is none
+}
+
+test "market orders match at the reference only if the book has no price of its own" {
+  expect published([market(:buy, 5), market(:sell, 3)], 10)
+    == Quote { price: 10, demand: 5, supply: 3 }
+  expect published([market(:buy, 5), market(:sell, 3), limit(:buy, 1, 7)], 10)
+    == Quote { price: 7, demand: 6, supply: 3 }
+}
+
+test "the price is one of the book's, even if the reference is between them" {
+  orders = [limit(:buy, 5, 102), limit(:sell, 5, 98)]
+  expect published(orders, 99)?.price == 98
+  expect published(orders, 100)?.price == 102
+}
+
+test "with pressure from both sides, the price leaves no better order unfilled" {
+  // All four prices match 5 and leave 2. But 9 would leave the buy at 10, and 12 the sell at 11.
+  orders = [limit(:sell, 5, 9), limit(:buy, 2, 10), limit(:sell, 2, 11), limit(:buy, 5, 12)]
+  expect published(orders, 1)?.price == 10
+  expect published(orders, 99)?.price == 11
+}
+
+test "the largest quantities match" {
+  most = Int.max_value()
+  expect published([limit(:buy, most - 1, 11), market(:buy, 1), limit(:sell, most, 11)], 10)
+    == Quote { price: 11, demand: most, supply: most }
 }

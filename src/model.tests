@@ -1,0 +1,108 @@
+// Compares the book with a slow model, which works everything out again from the resting orders.
+import maps
+import random
+import ./book { Book, OrderId }
+import ./orders { Kind, Order, Price, Side }
+import ./quotes { Quote }
+
+// The resting orders, by the order of their arrival.
+type Model { reference: Price, resting: Map<Int, Order> = Map() }
+
+fn Model.total(self, side: Side, is_counted: fn(Kind) -> Bool) -> Int {
+  Int(maps.sum(@resting, order => {
+    if order.side == side and is_counted(order.kind) { order.quantity } else { 0 }
+  }))
+}
+
+fn Model.prices(self) -> List<Price> {
+  var prices = @resting.filter_map((_, order) => if order.kind is :limit(p) { p } else { none })
+  prices.sort()
+  prices.dedup()
+  prices
+}
+
+// Strikes out prices one rule at a time.
+fn Model.indicative(self) -> Quote? {
+  prices: List<Price> = if @prices().is_empty() { [@reference] } else { @prices() }
+  var left = prices.map(price => Quote {
+    price,
+    demand: @total(:buy, kind => kind is :market or (kind is :limit(p) and p >= price)),
+    supply: @total(:sell, kind => kind is :market or (kind is :limit(p) and p <= price)),
+  })
+
+  most_volume = try left.map(q => min(q.demand, q.supply)).max()
+  if most_volume == 0 { return none }
+  left.retain(q => min(q.demand, q.supply) == most_volume)
+
+  least_imbalance = try left.map(q => (q.demand - q.supply).abs()).min()
+  left.retain(q => (q.demand - q.supply).abs() == least_imbalance)
+
+  pushed_up = left.filter(q => q.demand > q.supply).map(q => q.price).max()
+  pushed_down = left.filter(q => q.demand < q.supply).map(q => q.price).min()
+  left.retain(q => q.demand == q.supply or q.price == pushed_up or q.price == pushed_down)
+
+  left.min_by(q => ((q.price - @reference).abs(), -q.price))
+}
+
+// Few prices and small quantities make ties common.
+type Tick = Int where -3 <= it <= 4
+type Lots = Int where 1 <= it <= 3
+type Step = limit(Side, Lots, Tick) | market(Side, Lots) | cancel(u8)
+
+fn check(steps: [Step], reference: Price) {
+  var book = Book.new(reference), model = Model { reference }, ids = List<OrderId>()
+  for step in steps {
+    match step {
+      :limit(side, quantity, tick) =>
+        add(edit book, edit model, edit ids, Order { side, quantity, kind: :limit(Price(tick)) })
+      :market(side, quantity) =>
+        add(edit book, edit model, edit ids, Order { side, quantity, kind: :market })
+      :cancel(choice) => if not ids.is_empty() {
+        arrival = Int(choice) % ids.size
+        if model.resting.swap_remove(arrival) is none {
+          expect book.cancel(ids[arrival]) fails :not_resting
+        } else {
+          book.cancel(ids[arrival])
+        }
+      }
+    }
+
+    expect_same(book, model)
+  }
+}
+
+fn add(edit book: Book, edit model: Model, edit ids: List<OrderId>, order: Order) {
+  model.resting[ids.size] = order
+  ids.push(book.add(order))
+}
+
+fn expect_same(book: Book, model: Model) {
+  expect book.indicative() == model.indicative()
+  expect book.depth.levels.map(level => level.price) == model.prices()
+  for side in Side.all {
+    expect book.depth.market.on(side) == model.total(side, kind => kind is :market)
+    for level in book.depth.levels {
+      expect level.totals.on(side) == model.total(side, kind => kind == :limit(level.price))
+    }
+  }
+}
+
+test "the book agrees with the model after every step" (steps: List<Step>, reference: Tick) {
+  check(steps, Price(reference))
+}
+
+// Generated lists are mostly short, and seldom empty a book that was once full.
+test "they agree over a long auction, in which every order is cancelled in the end" {
+  var rng = random.new(each(0..10)), steps = List<Step>()
+  for _ in 0..150 {
+    side = Side.all[rng.below(2)]
+    steps.push(match rng.below(10) {
+      0 => :market(side, 1 + rng.below(3))
+      1..=5 => :limit(side, 1 + rng.below(3), rng.below(8) - 3)
+      else => :cancel(u8(rng.below(256)))
+    })
+  }
+
+  for arrival in 0..150 { steps.push(:cancel(u8(arrival))) }
+  check(steps, 0.5)
+}
