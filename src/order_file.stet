@@ -1,0 +1,38 @@
+// Reads the lines of an order file.
+import ./orders { Kind, Order, Price, Quantity, Side }
+
+// The file chooses a name for each order, which is any word.
+pub type Change = add(name: Text, order: Order) | cancel(name: Text)
+
+pub table Mistake | message: Str {
+  not_utf8        | "the line isn't UTF-8"
+  bad_form        | "expected buy or sell with a name, a quantity and a price, or cancel with a name"
+  bad_quantity    | "the quantity has to be a whole number from 1 to 9223372036854775807"
+  bad_price       | "the price has to be the word market, or a number with at most 8 decimal places and within 92233720368 of 0"
+}
+
+// Returns none for a blank line or a comment.
+pub fn parse_line(line: [u8]) -> Change? {
+  if line.trim_start().starts_with("#") { return none }
+  text = line.utf8() else fail Mistake.not_utf8
+  match text.words().list() {
+    [] => none
+    ["cancel", name] => :cancel(name)
+    [side, name, quantity, price] => :add(name, parse_order(side, quantity, price))
+    else => fail Mistake.bad_form
+  }
+}
+
+fn parse_order(side: Str, quantity: Str, price: Str) -> Order {
+  Order {
+    side: Side.from_name(side) else fail Mistake.bad_form,
+    quantity: parse_quantity(quantity) else fail Mistake.bad_quantity,
+    kind: parse_kind(price) else fail Mistake.bad_price,
+  }
+}
+
+fn parse_quantity(word: Str) -> Quantity? { Quantity.of(try word.parse_digits(10)) }
+
+fn parse_kind(word: Str) -> Kind? {
+  if word == "market" { :market } else { :limit(try Price.read(word)) }
+}

@@ -1,0 +1,33 @@
+expect parse_line("buy b1 100 10.05")
+  == :add("b1", Order { side: :buy, quantity: 100, kind: :limit(10.05) })
+
+expect parse_line("  sell\ts1  7 market ")
+  == :add("s1", Order { side: :sell, quantity: 7, kind: :market })
+
+expect parse_line("cancel b1") == :cancel("b1")
+
+test "blank lines and comments are skipped" {
+  expect parse_line(each("", " \t", "# buy b1 1 1", "  #x")) is none
+}
+
+test "each kind of mistake is named" {
+  expect parse_line([0xff]) fails :not_utf8
+  expect parse_line(
+    each("cancel", "cancel a b", "buy a 1", "buy a 1 2 3", "hold a 1 2")
+  ) fails :bad_form
+}
+
+test "a quantity is a whole number that's at least 1, and fits" {
+  quantity = each("0", "-1", "1.5", "many", "9223372036854775808")
+  expect parse_line("buy a {quantity} 10") fails :bad_quantity
+}
+
+test "a price is never rounded or cut down" {
+  price = each("1.000000001", "92233720369", "1,5", "MARKET", ".", "nan")
+  expect parse_line("buy a 1 {price}") fails :bad_price
+}
+
+test "every order can be written in a file" (order: Order) {
+  price = if order.kind is :limit(limit) { limit.text() } else { "market" }
+  expect parse_line("{order.side.name} a {order.quantity} {price}") == :add("a", order)
+}
