@@ -27,6 +27,9 @@ pub type Book {
     }
   }
 
+  claim auction.is_exact(@best, @depth)
+  claim auction.is_best(@best, @depth, @reference)
+
 pub spec fn resting(orders: [Order], side: Side, kind: Kind) -> Int {
   orders.sum(order => if order.side == side and order.kind == kind { order.quantity } else { 0 })
 }
