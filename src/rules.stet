@@ -1,0 +1,99 @@
+// What every book promises, stated from its resting orders alone.
+part of book
+
+pub spec fn resting(orders: [Order], side: Side, kind: Kind) -> Int {
+  orders.sum(order => if order.side == side and order.kind == kind { order.quantity } else { 0 })
+}
+
+pub spec fn demand_at(orders: [Order], price: Price) -> Int {
+  orders.sum(order => {
+    is_willing = order.kind is :market or (order.kind is :limit(most) and price <= most)
+    if order.side == :buy and is_willing { order.quantity } else { 0 }
+  })
+}
+
+pub spec fn supply_at(orders: [Order], price: Price) -> Int {
+  orders.sum(order => {
+    is_willing = order.kind is :market or (order.kind is :limit(least) and price >= least)
+    if order.side == :sell and is_willing { order.quantity } else { 0 }
+  })
+}
+
+pub spec fn volume_at(orders: [Order], price: Price) -> Int {
+  min(demand_at(orders, price), supply_at(orders, price))
+}
+
+// This is positive if buyers would be left over, and negative if sellers would.
+pub spec fn surplus_at(orders: [Order], price: Price) -> Int {
+  demand_at(orders, price) - supply_at(orders, price)
+}
+
+pub spec fn is_in_book(orders: [Order], price: Price) -> Bool {
+  any order in orders { order.kind == :limit(price) }
+}
+
+pub proof fn levels_are_the_resting_orders(book: Book, side: Side, price: Price) {
+  spec orders = book.orders.values
+  claim book.depth.market.on(side) == resting(orders, side, :market)
+  claim every level in book.depth.levels {
+    level.totals.on(side) == resting(orders, side, :limit(level.price))
+  }
+
+  claim is_in_book(orders, price) == any level in book.depth.levels { level.price == price }
+}
+
+pub proof fn published_figures_are_current(book: Book) {
+  spec orders = book.orders.values
+  claim if book.indicative() is some(quote) {
+    surplus = surplus_at(orders, quote.price)
+    quote.demand == demand_at(orders, quote.price)
+      and quote.supply == supply_at(orders, quote.price)
+      and quote.volume() == volume_at(orders, quote.price)
+      and quote.volume() > 0
+      and quote.imbalance() == surplus.abs()
+      and (quote.pressure() == :buy) == (surplus > 0)
+      and (quote.pressure() == :sell) == (surplus < 0)
+  }
+}
+
+pub proof fn published_price_is_in_the_book(book: Book) {
+  spec orders = book.orders.values
+  claim if book.indicative() is some(quote) {
+    if orders.all(order => order.kind is :market) {
+      quote.price == book.reference
+    } else {
+      is_in_book(orders, quote.price)
+    }
+  }
+
+  levels_are_the_resting_orders(book, :buy, book.best.price)
+}
+
+// The rules for choosing, each of which applies only if those above it end in a tie.
+pub proof fn published_price_wins(book: Book, other: Price) {
+  require is_in_book(book.orders.values, other)
+
+  spec orders = book.orders.values
+  claim if book.indicative() is some(quote) {
+    price = quote.price
+    surplus = surplus_at(orders, price)
+    other_surplus = surplus_at(orders, other)
+    distance = (price.units - book.reference.units).abs()
+    other_distance = (other.units - book.reference.units).abs()
+    if volume_at(orders, price) != volume_at(orders, other) {
+      volume_at(orders, price) > volume_at(orders, other)
+    } else if surplus.abs() != other_surplus.abs() {
+      surplus.abs() < other_surplus.abs()
+    } else if surplus > 0 and other_surplus > 0 {
+      price >= other
+    } else if surplus < 0 and other_surplus < 0 {
+      price <= other
+    } else if distance != other_distance {
+      distance < other_distance
+    } else {
+      price >= other
+    }
+  }
+
+  levels_are_the_resting_orders(book, :buy, other)
+}
