@@ -86,7 +86,7 @@ fn step_down(quote: Quote, from: Level, to: Level) -> Quote {
   }
 }
 
-proof fn demand_falls_and_supply_rises(depth: Depth, low: Price, high: Price) {
+pub proof fn demand_falls_and_supply_rises(depth: Depth, low: Price, high: Price) {
   require low <= high
 
   claim depth.willing(:buy, low) >= depth.willing(:buy, high)
@@ -129,5 +129,22 @@ proof fn beats_neighbors_so_all(depth: Depth, at: Int, reference: Price) {
     if other > at {
       stays_worse(depth, levels[at].price, levels[at + 1].price, levels[other].price, reference)
     }
+  }
+}
+
+// A price between two levels matches no more than the level above it, which has the same demand.
+// One above them all matches no more than the highest, which has the same supply.
+pub proof fn some_level_matches_as_much(depth: Depth, price: Price) {
+  spec volume = quote_at(depth, price).volume()
+  claim if depth.levels.is_empty() {
+    every other: Price { quote_at(depth, other).volume() == volume }
+  } else {
+    any level in depth.levels { quote_at(depth, level.price).volume() >= volume }
+  }
+
+  if not depth.levels.is_empty() {
+    level = depth.levels[min(depth.position(price), depth.levels.size - 1)]
+    prove quote_at(depth, level.price).demand >= quote_at(depth, price).demand
+    prove quote_at(depth, level.price).supply >= quote_at(depth, price).supply
   }
 }

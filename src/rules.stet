@@ -97,3 +97,34 @@ pub proof fn published_price_wins(book: Book, other: Price) {
 
   levels_are_the_resting_orders(book, :buy, other)
 }
+
+// Nobody misses a trade because of the price that was picked, or because none was. This holds
+// against every price, even one that's not in the book.
+pub proof fn no_price_matches_more(book: Book, other: Price) {
+  claim volume_at(book.orders.values, other) <= (book.indicative()?.volume() else 0)
+
+  auction.some_level_matches_as_much(book.depth, other)
+}
+
+// An order whose limit is better than the published price would be filled in full, along with all
+// that rank with it or ahead of it.
+pub proof fn better_limits_are_filled(book: Book, order: Order) {
+  require book.orders.values.has(order)
+
+  spec orders = book.orders.values
+  claim if book.indicative() is some(quote) and order.kind is :limit(limit) {
+    match order.side {
+      :buy => if limit > quote.price { demand_at(orders, limit) <= quote.volume() }
+      :sell => if limit < quote.price { supply_at(orders, limit) <= quote.volume() }
+    }
+  }
+
+  if order.kind is :limit(limit) {
+    published_price_wins(book, limit)
+    auction.demand_falls_and_supply_rises(
+      book.depth,
+      min(limit, book.best.price),
+      max(limit, book.best.price),
+    )
+  }
+}
