@@ -61,8 +61,10 @@ pub fn best_quote(depth: Depth, start: Quote, reference: Price) -> Quote {
   best
 }
 
+// These three are inline, since only their caller knows why their sums can't overflow.
+
 // Moves a quote that's on `level`, or in a gap beside it, to that level's price.
-fn moved_onto(quote: Quote, level: Level) -> Quote {
+inline fn moved_onto(quote: Quote, level: Level) -> Quote {
   Quote {
     price: level.price,
     demand: quote.demand + if level.price < quote.price { level.totals.buy } else { 0 },
@@ -70,7 +72,7 @@ fn moved_onto(quote: Quote, level: Level) -> Quote {
   }
 }
 
-fn step_up(quote: Quote, from: Level, to: Level) -> Quote {
+inline fn step_up(quote: Quote, from: Level, to: Level) -> Quote {
   Quote {
     price: to.price,
     demand: quote.demand - from.totals.buy,
@@ -78,7 +80,7 @@ fn step_up(quote: Quote, from: Level, to: Level) -> Quote {
   }
 }
 
-fn step_down(quote: Quote, from: Level, to: Level) -> Quote {
+inline fn step_down(quote: Quote, from: Level, to: Level) -> Quote {
   Quote {
     price: to.price,
     demand: quote.demand + to.totals.buy,

@@ -12,7 +12,7 @@ pub fn Totals.on(self, side: Side) -> Total {
   }
 }
 
-fn Totals.change(edit self, side: Side, by_quantity: Int) {
+inline fn Totals.change(edit self, side: Side, by_quantity: Int) {
   match side {
     :buy => @buy += by_quantity
     :sell => @sell += by_quantity

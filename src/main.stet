@@ -1,6 +1,10 @@
 // opening-price --reference PRICE [FILE]
 //
 // Replays an order file, and prints the indicative opening price after each change.
+
+must be proved
+must only panic explicitly
+
 import cli
 import io
 import system

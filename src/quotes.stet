@@ -20,7 +20,7 @@ pub fn Quote.pressure(self) -> Side? {
 }
 
 // Returns the quote at the same price, after an order has come or, if `change` is negative, gone.
-pub fn Quote.changed_by(self, order: Order, change: Int) -> Quote {
+pub inline fn Quote.changed_by(self, order: Order, change: Int) -> Quote {
   if not accepts(order.side, order.kind, @price) { return self }
   match order.side {
     :buy => Quote { ..self, demand: @demand + change }
