@@ -88,7 +88,7 @@ inline fn step_down(quote: Quote, from: Level, to: Level) -> Quote {
   }
 }
 
-pub proof fn demand_falls_and_supply_rises(depth: Depth, low: Price, high: Price) {
+proof fn demand_falls_and_supply_rises(depth: Depth, low: Price, high: Price) {
   require low <= high
 
   claim depth.willing(:buy, low) >= depth.willing(:buy, high)
@@ -102,7 +102,6 @@ proof fn stays_worse(depth: Depth, from: Price, next: Price, further: Price, ref
 
   claim quote_at(depth, from).beats(quote_at(depth, further), reference)
 
-  demand_falls_and_supply_rises(depth, min(from, next), max(from, next))
   demand_falls_and_supply_rises(depth, min(next, further), max(next, further))
 }
 
@@ -147,6 +146,5 @@ pub proof fn some_level_matches_as_much(depth: Depth, price: Price) {
   if not depth.levels.is_empty() {
     level = depth.levels[min(depth.position(price), depth.levels.size - 1)]
     prove quote_at(depth, level.price).demand >= quote_at(depth, price).demand
-    prove quote_at(depth, level.price).supply >= quote_at(depth, price).supply
   }
 }

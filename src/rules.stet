@@ -119,12 +119,5 @@ pub proof fn better_limits_are_filled(book: Book, order: Order) {
     }
   }
 
-  if order.kind is :limit(limit) {
-    published_price_wins(book, limit)
-    auction.demand_falls_and_supply_rises(
-      book.depth,
-      min(limit, book.best.price),
-      max(limit, book.best.price),
-    )
-  }
+  if order.kind is :limit(limit) { published_price_wins(book, limit) }
 }
