@@ -16,3 +16,6 @@
 
 ## Other rules
 - Prices may be zero or negative, as they are in some markets.
+- An order file can use a name only once, even if its order was cancelled, so that a repeated cancel can't take away a newer order. An order that was refused doesn't use up its name.
+- Every accepted change prints a line, even if the price is the same as before. A refused one prints no price.
+- The reference price is fixed when the book is made.

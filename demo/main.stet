@@ -1,0 +1,11 @@
+// Uses the library directly, as README.md shows.
+import /src/book { Book }
+import /src/orders { Order }
+
+fn main() {
+  var book = Book.new(reference: 10)
+  bid = book.add(Order { side: :buy, quantity: 300, kind: :limit(10.10) })
+  _ = book.add(Order { side: :sell, quantity: 200, kind: :market })
+  if book.indicative() is some(quote) { Console.print("{quote.volume()} at {quote.price}") }
+  book.cancel(bid)
+}
