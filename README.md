@@ -14,7 +14,7 @@ A book of market orders alone matches at the reference. If nothing would match, 
     stet build
     tmp/main --reference 10 demo/orders.txt
 
-With no file, it reads standard input. That file has these lines:
+With no file, it reads standard input. On a pipe, each price is printed before the command waits for more. The demo's file has these lines:
 
     # side, name, quantity, price
     buy ann 300 10.10
@@ -66,6 +66,7 @@ These hold for every book, after any adds and cancels. The claims are in src/boo
 
 ## What's only tested
 - Reading the order file, finding an order by its name, the printed lines and the exit codes.
+- That prices come out as orders arrive on a pipe (test/live.sh).
 - That a cancelled order's id is never given to a later order, which is left to the standard `idmap`.
 
 The tests also compare the book with a slow model after every step. slow/million.sh replays a million changes.

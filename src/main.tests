@@ -1,5 +1,5 @@
 // These tests run the real main on a simulated machine.
-import server/scenarios { CommandResult, run_command, start_command }
+import server/scenarios { CommandResult, becomes_true, run_command, start_command }
 
 const sample = """
   # A comment, and then a blank line.
@@ -113,5 +113,31 @@ test "a reader that goes away ends the tool with 141" with scenarios {
     process = start_command("-r 10 orders")
     process.close_output()
     expect process.wait_for_exit(1m) == 141
+  })
+}
+
+test "each change is answered before the next line comes" with scenarios {
+  // What arrives, and the prices that are then due. A piece may end in the middle of a line.
+  exchanges = [
+    ("buy a 5 10\n", "1: no price\n"),
+    ("sell b 3 10\nsell c", "2: price 10 volume 3 imbalance 2 buy\n"),
+    (" 2 market\n# A comment.\n", "3: price 10 volume 5 imbalance 0\n"),
+    ("cancel b\ncancel a\n", "5: price 10 volume 2 imbalance 3 buy\n6: no price\n"),
+  ]
+
+  with_tool(() => {
+    process = start_command(each("-r 10", "-r 10 -"))
+    var printed = ""
+    for (piece, prices) in exchanges {
+      process.type_text(piece)
+      printed += prices
+      expect becomes_true(1s, () => process.stdout() == printed)
+    }
+
+    process.type_text("cancel a\n")
+    expect becomes_true(1s, () => process.stderr().contains("line 7: refused"))
+    expect process.exit_code() is none
+    process.close_input()
+    expect process.wait_for_exit(1s) == 1 and process.stdout() == printed
   })
 }
