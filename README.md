@@ -69,4 +69,4 @@ These hold for every book, after any adds and cancels. The claims are in src/boo
 - That prices come out as orders arrive on a pipe (test/live.sh).
 - That a cancelled order's id is never given to a later order, which is left to the standard `idmap`.
 
-The tests also compare the book with a slow model after every step. slow/million.sh replays a million changes.
+The tests also compare the book with a slow model after every step, and all that the command prints with that model, on drawn order files. slow/million.sh replays a million changes.

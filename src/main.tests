@@ -1,5 +1,8 @@
 // These tests run the real main on a simulated machine.
+import random
 import server/scenarios { CommandResult, becomes_true, run_command, start_command }
+import ./model { Model }
+import ./orders { Kind, Order, Side }
 
 const sample = """
   # A comment, and then a blank line.
@@ -140,4 +143,121 @@ test "each change is answered before the next line comes" with scenarios {
     process.close_input()
     expect process.wait_for_exit(1s) == 1 and process.stdout() == printed
   })
+}
+
+// The rest compares all that the command prints with the slow model. The expected text is put
+// together here, without the command's own parser, names or wording.
+
+// Few prices make ties common. Some are printed otherwise than they're written.
+table Tick | price: Price | written: Str | printed: Str {
+  negative | -0.5         | "-0.50"      | "-0.5"
+  zero     | 0            | "0"          | "0"
+  least    | 0.00000001   | "0.00000001" | "0.00000001"
+  ten      | 10           | "10"         | "10"
+  padded   | 10           | "10.00"      | "10"
+  fraction | 10.05        | "10.05"      | "10.05"
+  hundred  | 100          | "100"        | "100"
+}
+
+table Lots | quantity: Int {
+  one      | 1
+  two      | 2
+  three    | 3
+  huge     | Int.max_value() - 3  // This leaves its side room for only a few more.
+}
+
+// The first few names are those that could be mistaken for each other, or for the format's words.
+const odd_names: List<Text> = ["a", "A", "aa", "é", "cancel", "market", "#a", "1", "01"]
+
+fn name_of(number: Int) -> Text { odd_names.get(number) else "order{number}" }
+
+// A name is given by its number, and an order with no tick is a market order.
+type Line = add(name: u8, Side, Lots, Tick?) | cancel(name: u8) | comment | blank
+
+fn written(line: Line, name_count: Int) -> Text {
+  match line {
+    :add(name, side, lots, tick) =>
+      "{side.name} {name_of(Int(name) % name_count)} {lots.quantity} {tick?.written else "market"}"
+    :cancel(name) => "cancel {name_of(Int(name) % name_count)}"
+    :comment => "# cancel a"
+    :blank => ""
+  }
+}
+
+// The model's orders are kept under the numbers of their names.
+type ModelReplay { model: Model, used_names: Set<Int> = Set() }
+
+// Makes the line's change, or returns why it's refused.
+fn ModelReplay.refusal_of(edit self, line: Line, name_count: Int) -> Text? {
+  match line {
+    :add(number, side, lots, tick) => {
+      name = Int(number) % name_count
+      if @used_names.has(name) { return "an earlier order has that name" }
+      if i128(@model.total(side, _ => true)) + lots.quantity > Int.max_value() {
+        return "that side's total quantity would be too large"
+      }
+
+      kind: Kind = if tick is some(limit) { :limit(limit.price) } else { :market }
+      @used_names.add(name)
+      @model.resting[name] = Order { side, quantity: lots.quantity, kind }
+    }
+    :cancel(number) => if @model.resting.swap_remove(Int(number) % name_count) is none {
+      return "the order is unknown, or is already cancelled"
+    }
+    :comment | :blank => {}
+  }
+
+  none
+}
+
+fn published(model: Model) -> Text {
+  quote = model.indicative() else return "no price"
+  tick = Tick.all.first_where(tick => tick.price == quote.price) else panic("prices are ticks")
+  surplus = quote.demand - quote.supply
+  side = if surplus > 0 { " buy" } else if surplus < 0 { " sell" } else { "" }
+  "price {tick.printed} volume {min(quote.demand, quote.supply)} imbalance {surplus.abs()}{side}"
+}
+
+fn expect_as_modeled(lines: [Line], reference: Tick, name_count: Int) {
+  var expected = ModelReplay { model: Model { reference: reference.price } }
+  var input = "", stdout = "", stderr = ""
+  for index, line in lines {
+    input.add("{written(line, name_count)}\n")
+    if line is :comment | :blank { continue }
+    if expected.refusal_of(line, name_count) is some(reason) {
+      stderr.add("opening-price: line {index + 1}: refused: {reason}\n")
+    } else {
+      stdout.add("{index + 1}: {published(expected.model)}\n")
+    }
+  }
+
+  exit_code = if stderr.is_empty() { 0 } else { 1 }
+  with_tool(() => {
+    expect run_command("-r {reference.written}", input: input)
+      == CommandResult { exit_code, stdout, stderr }
+  })
+}
+
+test "the command prints what the model does" (lines: List<Line>, reference: Tick) with scenarios {
+  expect_as_modeled(lines, reference, name_count: odd_names.size)
+}
+
+// Generated lists are mostly short, and seldom cancel an order from among many.
+test "it does so over a long file, which ends by cancelling every name" (seed: u64, reference: Tick)
+    with scenarios {
+  name_count = 60
+  var rng = random.new(seed), lines = List<Line>()
+  for _ in 0..150 {
+    name = u8(rng.below(name_count))
+    side = Side.all[rng.below(2)]
+    lots = if rng.below(30) == 0 { Lots.huge } else { Lots.all[rng.below(3)] }
+    lines.push(match rng.below(10) {
+      0 => :add(name, side, lots, none)
+      1..=5 => :add(name, side, lots, Tick.all[rng.below(Tick.all.size)])
+      else => :cancel(name)
+    })
+  }
+
+  for name in 0..name_count { lines.push(:cancel(u8(name))) }
+  expect_as_modeled(lines, reference, name_count)
 }

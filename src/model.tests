@@ -6,9 +6,9 @@ import ./orders { Kind, Order, Price, Side }
 import ./quotes { Quote }
 
 // The resting orders, by the order of their arrival.
-type Model { reference: Price, resting: Map<Int, Order> = Map() }
+pub data Model { reference: Price, resting: Map<Int, Order> = Map() }
 
-fn Model.total(self, side: Side, is_counted: fn(Kind) -> Bool) -> Int {
+pub fn Model.total(self, side: Side, is_counted: fn(Kind) -> Bool) -> Int {
   Int(maps.sum(@resting, order => {
     if order.side == side and is_counted(order.kind) { order.quantity } else { 0 }
   }))
@@ -22,7 +22,7 @@ fn Model.prices(self) -> List<Price> {
 }
 
 // Strikes out prices one rule at a time.
-fn Model.indicative(self) -> Quote? {
+pub fn Model.indicative(self) -> Quote? {
   prices: List<Price> = if @prices().is_empty() { [@reference] } else { @prices() }
   var left = prices.map(price => Quote {
     price,
