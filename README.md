@@ -51,14 +51,15 @@ Import src/book.stet, as demo/main.stet does:
       book.cancel(bid)
     }
 
-`add` and `cancel` fail with a `Refusal`. A quote also has `imbalance()` and `pressure()`. `book.depth.levels` lists the levels from the lowest price up, and `book.depth.market` has the market orders' totals. Use an id only with the book that gave it out.
+`add` and `cancel` fail with a `Refusal`, and `book.order(id)` finds a resting order. A quote also has `imbalance()` and `pressure()`. `book.depth.levels` lists the levels from the lowest price up, and `book.depth.market` has the market orders' totals. Use an id only with the book that gave it out.
 
 A change takes time for each level that the price moves across, and for each level above one that it opens or closes. Replaying a million changes took about half a second with 20,000 levels, 3 seconds with 100,000, and 70 when nearly every order had a price of its own.
 
 ## What's proved
-These hold for every book, after any adds and cancels. The claims are in src/book.stet and src/rules.stet.
+These hold for every book, after any adds and cancels. The claims are in src/book.stet, src/rules.stet and src/laws.stet.
 - Each level's recorded quantity equals the sum of the resting orders at that level, and so do the market orders' totals. A price has a level exactly when an order rests there.
 - A cancel is refused exactly when its order isn't resting, and then the book is unchanged. An add is refused exactly when its side's total would pass 2^63 - 1, and then too the book is unchanged. Neither one alters any other order.
+- A cancelled order's id is never given out again, so a second cancel is refused however many orders come and go in between.
 - The published price is the one that the four rules above pick. Its volume, imbalance and pressure are those of the orders that are resting now.
 - No price matches more volume, even one that's not in the book. So there's a published price whenever anything could match.
 - The published volume is enough to fill every order whose limit is better than the published price, along with the market orders on its side.
@@ -67,6 +68,5 @@ These hold for every book, after any adds and cancels. The claims are in src/boo
 ## What's only tested
 - Reading the order file, finding an order by its name, the printed lines and the exit codes.
 - That prices come out as orders arrive on a pipe (test/live.sh).
-- That a cancelled order's id is never given to a later order, which is left to the standard `idmap`.
 
 The tests also compare the book with a slow model after every step, and all that the command prints with that model, on drawn order files. slow/million.sh replays a million changes.

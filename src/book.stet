@@ -8,8 +8,12 @@ import ./depth { Depth }
 import ./orders { Kind, Order, Price, Side }
 import ./quotes { Quote }
 
-// An id belongs to the book that gave it out, which never gives it out again.
-pub type OrderId = Id<Order>
+// An id belongs to the book that gave it out, which never gives it out again. The slot finds its
+// order quickly. The serial number makes it unique in a way that a proof can follow, since IdMap's
+// claims don't say that a removed id stays unused.
+pub data OrderId { serial: Int, slot: Id<Entry> }
+
+pub data Entry { serial: Int, order: Order }
 
 pub table Refusal   | message: Str {
   not_resting       | "the order is unknown, or is already cancelled"
@@ -18,31 +22,51 @@ pub table Refusal   | message: Str {
 
 pub type Book {
   pub readonly reference: Price,
-  pub readonly orders: IdMap<Order>,
+  pub readonly entries: IdMap<Entry>,
   pub readonly depth: Depth,
   best: Quote,  // kept even while nothing would match, since the next search starts from it
+  next_serial: Int,
 }
   // Each level's recorded quantity equals the sum of the resting orders at that level.
   claim every side: Side {
     every kind: Kind {
-      @depth.recorded(side, kind) == resting(@orders.values, side, kind)
+      @depth.recorded(side, kind) == resting(@orders(), side, kind)
     }
   }
 
-  claim every price: Price {
-    @depth.willing(:buy, price) == demand_at(@orders.values, price)
-  }
-  claim every price: Price {
-    @depth.willing(:sell, price) == supply_at(@orders.values, price)
-  }
+  claim every price: Price { @depth.willing(:buy, price) == demand_at(@orders(), price) }
+  claim every price: Price { @depth.willing(:sell, price) == supply_at(@orders(), price) }
   claim auction.is_exact(@best, @depth)
   claim auction.is_best(@best, @depth, @reference)
+  claim every id: OrderId { @order(id) is none or @is_used(id) }
+
+  // Nothing that's done to a book brings a cancelled order's id back.
+  claim every method {
+    every id: OrderId {
+      if (old self).is_retired(id) { @is_retired(id) }
+    }
+  }
+
+// The resting orders.
+pub spec fn Book.orders(self) -> [Order] { @entries.values.map(entry => entry.order) }
+
+// Whether it's too late for `add` to give out this id.
+pub spec fn Book.is_used(self, id: OrderId) -> Bool { id.serial < @next_serial }
+
+// Whether this id has no order, and never will.
+pub spec fn Book.is_retired(self, id: OrderId) -> Bool { @is_used(id) and @order(id) is none }
 
 pub fn Book.new(reference: Price) -> Book {
-  claim result.orders.size() == 0 and result.reference == reference
+  claim result.orders().is_empty() and result.reference == reference
 
   best = Quote { price: reference, demand: 0, supply: 0 }
-  Book { reference, orders: IdMap.new(), depth: Depth.new(), best }
+  Book { reference, entries: IdMap.new(), depth: Depth.new(), best, next_serial: 0 }
+}
+
+// Returns the order that has this id, or none if it's unknown or cancelled.
+pub fn Book.order(self, id: OrderId) -> Order? {
+  entry = try @entries.get(id.slot)
+  if entry.serial == id.serial { entry.order } else { none }
 }
 
 // Returns the indicative opening price and what would match there, or none if nothing would match
@@ -55,37 +79,35 @@ pub fn Book.indicative(self) -> Quote? {
 pub fn Book.add(edit self, order: Order) -> OrderId {
   claim fails == (old @depth.overall.on(order.side) + order.quantity > Int.max_value())
   claim if fails { identical(self, old self) } else { @reference == old @reference }
+  claim if succeeds { not (old self).is_used(result) and @order(result) == order }
   claim if succeeds {
-    not (old @orders).has(result) and @orders.get(result) == order
-  }
-
-  claim if succeeds {
-    every other: OrderId {
-      other == result or @orders.get(other) == (old @orders).get(other)
-    }
+    every other: OrderId { other == result or @order(other) == (old self).order(other) }
   }
 
   if not @depth.has_room_for(order) { fail Refusal.too_much_quantity }
   @depth.add(order)
   @best = auction.best_quote(@depth, @best.changed_by(order, order.quantity), @reference)
-  @orders.add(order)
+
+  serial = @next_serial
+  @next_serial += 1
+  OrderId { serial, slot: @entries.add(Entry { serial, order }) }
 }
 
 pub fn Book.cancel(edit self, id: OrderId) {
   // Cancelling an unknown order, or one already cancelled, is refused and changes nothing.
-  claim fails == not (old @orders).has(id)
+  claim fails == ((old self).order(id) is none)
   claim if fails { identical(self, old self) } else { @reference == old @reference }
-  claim not @orders.has(id)
-  claim every other: OrderId {
-    other == id or @orders.get(other) == (old @orders).get(other)
-  }
+  claim @order(id) is none
+  claim every other: OrderId { other == id or @order(other) == (old self).order(other) }
 
-  order = @orders.remove(id) else fail Refusal.not_resting
+  order = @order(id) else fail Refusal.not_resting
+  _ = @entries.remove(id.slot)
 
   // Without these steps, the proof that the levels still add up takes a long search.
-  spec at = (old @orders).position_of(id)
-  prove order == old @orders.values[at] and @orders.values == (old @orders.values).swap_removed(at)
-  proof removal_subtracts(old @orders.values, at)
+  spec at = (old @entries).position_of(id.slot)
+  prove @entries.values == (old @entries.values).swap_removed(at)
+  prove order == (old self).orders()[at] and @orders() == (old self).orders().swap_removed(at)
+  proof removal_subtracts((old self).orders(), at)
 
   @depth.remove(order)
   @best = auction.best_quote(@depth, @best.changed_by(order, -order.quantity), @reference)

@@ -10,7 +10,7 @@ test "a cancel takes away only its own order" {
   expect book.depth.quantity(:buy, :limit(10)) == 8
   book.cancel(first)
   expect book.depth.quantity(:buy, :limit(10)) == 3
-  expect book.orders.get(second) == limit(:buy, 3, 10)
+  expect book.order(second) == limit(:buy, 3, 10)
 }
 
 test "a second cancel is refused, even after a new order has taken the first one's place" {
@@ -19,22 +19,42 @@ test "a second cancel is refused, even after a new order has taken the first one
   book.cancel(id)
   newer = book.add(limit(:buy, 5, 10))
   expect book.cancel(id) fails :not_resting
-  expect book.orders.has(newer) and book.depth.quantity(:buy, :limit(10)) == 5
+  expect book.order(newer) is not none and book.depth.quantity(:buy, :limit(10)) == 5
 }
 
-test "an id that was never given out is refused" (number: u64) {
+test "no cancelled id comes back, though its place is taken a thousand times" {
+  var book = Book.new(10), cancelled = List<OrderId>()
+  for _ in 0..1000 {
+    id = book.add(limit(:buy, 5, 10))
+    expect not cancelled.has(id)
+    if cancelled.first() is some(first) { expect book.cancel(first) fails :not_resting }
+    book.cancel(id)
+    cancelled.push(id)
+  }
+
+  _ = book.add(limit(:buy, 5, 10))
+  for id in cancelled { expect book.cancel(id) fails :not_resting }
+  expect book.depth.quantity(:buy, :limit(10)) == 5
+}
+
+test "an id that was never given out is refused" (serial: Int, slot: u64) {
   var book = Book.new(10)
   id = book.add(limit(:buy, 5, 10))
-  if number == id.number() { return }
-  expect book.cancel(Id.from_number<Order>(number)) fails :not_resting
-  expect book.orders.has(id) and book.depth.quantity(:buy, :limit(10)) == 5
+  forged = OrderId {
+    serial: each(serial, id.serial),
+    slot: each(Id.from_number<Entry>(slot), id.slot),
+  }
+
+  if forged == id { return }
+  expect book.cancel(forged) fails :not_resting
+  expect book.order(id) is not none and book.depth.quantity(:buy, :limit(10)) == 5
 }
 
 test "an order that would overflow its side is refused until there's room" {
   var book = Book.new(10)
   huge = book.add(limit(:buy, Int.max_value(), 10))
   expect book.add(limit(:buy, 1, 11)) fails :too_much_quantity
-  expect book.orders.size() == 1 and book.depth.levels.size == 1
+  expect book.entries.size() == 1 and book.depth.levels.size == 1
   book.cancel(huge)
   _ = book.add(limit(:buy, 1, 11))
 }

@@ -33,7 +33,7 @@ pub spec fn is_in_book(orders: [Order], price: Price) -> Bool {
 }
 
 pub proof fn levels_are_the_resting_orders(book: Book, side: Side, price: Price) {
-  spec orders = book.orders.values
+  spec orders = book.orders()
   claim book.depth.market.on(side) == resting(orders, side, :market)
   claim every level in book.depth.levels {
     level.totals.on(side) == resting(orders, side, :limit(level.price))
@@ -43,7 +43,7 @@ pub proof fn levels_are_the_resting_orders(book: Book, side: Side, price: Price)
 }
 
 pub proof fn published_figures_are_current(book: Book) {
-  spec orders = book.orders.values
+  spec orders = book.orders()
   claim if book.indicative() is some(quote) {
     surplus = surplus_at(orders, quote.price)
     quote.demand == demand_at(orders, quote.price)
@@ -57,7 +57,7 @@ pub proof fn published_figures_are_current(book: Book) {
 }
 
 pub proof fn published_price_is_in_the_book(book: Book) {
-  spec orders = book.orders.values
+  spec orders = book.orders()
   claim if book.indicative() is some(quote) {
     if orders.all(order => order.kind is :market) {
       quote.price == book.reference
@@ -71,9 +71,9 @@ pub proof fn published_price_is_in_the_book(book: Book) {
 
 // The rules for choosing, each of which applies only if those above it end in a tie.
 pub proof fn published_price_wins(book: Book, other: Price) {
-  require is_in_book(book.orders.values, other)
+  require is_in_book(book.orders(), other)
 
-  spec orders = book.orders.values
+  spec orders = book.orders()
   claim if book.indicative() is some(quote) {
     price = quote.price
     surplus = surplus_at(orders, price)
@@ -101,7 +101,7 @@ pub proof fn published_price_wins(book: Book, other: Price) {
 // Nobody misses a trade because of the price that was picked, or because none was. This holds
 // against every price, even one that's not in the book.
 pub proof fn no_price_matches_more(book: Book, other: Price) {
-  claim volume_at(book.orders.values, other) <= (book.indicative()?.volume() else 0)
+  claim volume_at(book.orders(), other) <= (book.indicative()?.volume() else 0)
 
   auction.some_level_matches_as_much(book.depth, other)
 }
@@ -109,9 +109,9 @@ pub proof fn no_price_matches_more(book: Book, other: Price) {
 // An order whose limit is better than the published price would be filled in full, along with all
 // that rank with it or ahead of it.
 pub proof fn better_limits_are_filled(book: Book, order: Order) {
-  require book.orders.values.has(order)
+  require book.orders().has(order)
 
-  spec orders = book.orders.values
+  spec orders = book.orders()
   claim if book.indicative() is some(quote) and order.kind is :limit(limit) {
     match order.side {
       :buy => if limit > quote.price { demand_at(orders, limit) <= quote.volume() }
