@@ -8,7 +8,7 @@
 
 ## Rules that must always hold
 1. Each level's recorded quantity equals the sum of the resting orders at that level.
-2. Cancelling an unknown order, or one already cancelled, is refused and leaves the book unchanged.
+2. Cancelling an unknown order, or one already cancelled, is refused and leaves the book unchanged, however many orders have come and gone since. Another book's order counts as unknown.
 3. The published price matches at least as much volume as any other price in the book, and among those with equal volume no price has a smaller imbalance.
 4. A tie that's left goes to the side under market pressure, and then to the price nearest the reference.
 5. What's published is never stale: its volume is what the resting orders would match at its price, and there's a price whenever anything could match.

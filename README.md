@@ -51,7 +51,9 @@ Import src/book.stet, as demo/main.stet does:
       book.cancel(bid)
     }
 
-`add` and `cancel` fail with a `Refusal`, and `book.order(id)` finds a resting order. A quote also has `imbalance()` and `pressure()`. `book.depth.levels` lists the levels from the lowest price up, and `book.depth.market` has the market orders' totals. Use an id only with the book that gave it out.
+`add` and `cancel` fail with a `Refusal`, and `book.order(id)` finds a resting order. A quote also has `imbalance()` and `pressure()`. `book.depth.levels` lists the levels from the lowest price up, and `book.depth.market` has the market orders' totals.
+
+A book refuses another book's ids, which it tells from its own by a 63-bit tag that `Book.new` draws at random. A copy of a book keeps that tag, and so knows the earlier ids. The original and the copy may then give the same id to different orders, so use a later id only with the one that gave it out.
 
 A change takes time for each level that the price moves across, and for each level above one that it opens or closes. Replaying a million changes took about half a second with 20,000 levels, 3 seconds with 100,000, and 70 when nearly every order had a price of its own.
 
@@ -60,6 +62,7 @@ These hold for every book, after any adds and cancels. The claims are in src/boo
 - Each level's recorded quantity equals the sum of the resting orders at that level, and so do the market orders' totals. A price has a level exactly when an order rests there.
 - A cancel is refused exactly when its order isn't resting, and then the book is unchanged. An add is refused exactly when its side's total would pass 2^63 - 1, and then too the book is unchanged. Neither one alters any other order.
 - A cancelled order's id is never given out again, so a second cancel is refused however many orders come and go in between.
+- An id from a book with another tag is refused, and changes nothing. The proof stops there: that two new books get different tags is only tested, and fails by chance once in 2^63 pairs. It doesn't cover the ids that a book and its copy give out after the copy is made.
 - The published price is the one that the four rules above pick. Its volume, imbalance and pressure are those of the orders that are resting now.
 - No price matches more volume, even one that's not in the book. So there's a published price whenever anything could match.
 - The published volume is enough to fill every order whose limit is better than the published price, along with the market orders on its side.

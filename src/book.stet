@@ -2,16 +2,19 @@
 // Orders rest in it until they're cancelled, and none of them trade.
 part rules
 
+import clock
 import idmap { Id, IdMap }
 import ./auction
 import ./depth { Depth }
 import ./orders { Kind, Order, Price, Side }
 import ./quotes { Quote }
 
-// An id belongs to the book that gave it out, which never gives it out again. The slot finds its
-// order quickly. The serial number makes it unique in a way that a proof can follow, since IdMap's
-// claims don't say that a removed id stays unused.
-pub data OrderId { serial: Int, slot: Id<Entry> }
+// An id belongs to the book that gave it out, which never gives it out again.
+pub data OrderId {
+  book_tag: Int,
+  serial: Int,      // needed because IdMap's claims don't say that a removed id stays unused
+  slot: Id<Entry>,  // finds the order quickly
+}
 
 pub data Entry { serial: Int, order: Order }
 
@@ -21,6 +24,7 @@ pub table Refusal   | message: Str {
 }
 
 pub type Book {
+  pub readonly tag: Int,  // drawn at random, so that a book can tell its own ids from another's
   pub readonly reference: Price,
   pub readonly entries: IdMap<Entry>,
   pub readonly depth: Depth,
@@ -40,6 +44,8 @@ pub type Book {
   claim auction.is_best(@best, @depth, @reference)
   claim every id: OrderId { @order(id) is none or @is_used(id) }
 
+  claim every method { @tag == old @tag }
+
   // Nothing that's done to a book brings a cancelled order's id back.
   claim every method {
     every id: OrderId {
@@ -50,8 +56,10 @@ pub type Book {
 // The resting orders.
 pub spec fn Book.orders(self) -> [Order] { @entries.values.map(entry => entry.order) }
 
-// Whether it's too late for `add` to give out this id.
-pub spec fn Book.is_used(self, id: OrderId) -> Bool { id.serial < @next_serial }
+// Whether `add` can't give out this id, because it's another book's or its turn has passed.
+pub spec fn Book.is_used(self, id: OrderId) -> Bool {
+  id.book_tag != @tag or id.serial < @next_serial
+}
 
 // Whether this id has no order, and never will.
 pub spec fn Book.is_retired(self, id: OrderId) -> Bool { @is_used(id) and @order(id) is none }
@@ -60,11 +68,13 @@ pub fn Book.new(reference: Price) -> Book {
   claim result.orders().is_empty() and result.reference == reference
 
   best = Quote { price: reference, demand: 0, supply: 0 }
-  Book { reference, entries: IdMap.new(), depth: Depth.new(), best, next_serial: 0 }
+  tag = clock.random_id(Int.max_value())
+  Book { tag, reference, entries: IdMap.new(), depth: Depth.new(), best, next_serial: 0 }
 }
 
 // Returns the order that has this id, or none if it's unknown or cancelled.
 pub fn Book.order(self, id: OrderId) -> Order? {
+  if id.book_tag != @tag { return none }
   entry = try @entries.get(id.slot)
   if entry.serial == id.serial { entry.order } else { none }
 }
@@ -90,7 +100,7 @@ pub fn Book.add(edit self, order: Order) -> OrderId {
 
   serial = @next_serial
   @next_serial += 1
-  OrderId { serial, slot: @entries.add(Entry { serial, order }) }
+  OrderId { book_tag: @tag, serial, slot: @entries.add(Entry { serial, order }) }
 }
 
 pub fn Book.cancel(edit self, id: OrderId) {

@@ -37,10 +37,11 @@ test "no cancelled id comes back, though its place is taken a thousand times" {
   expect book.depth.quantity(:buy, :limit(10)) == 5
 }
 
-test "an id that was never given out is refused" (serial: Int, slot: u64) {
+test "an id that was never given out is refused" (tag: Int, serial: Int, slot: u64) {
   var book = Book.new(10)
   id = book.add(limit(:buy, 5, 10))
   forged = OrderId {
+    book_tag: each(tag, id.book_tag),
     serial: each(serial, id.serial),
     slot: each(Id.from_number<Entry>(slot), id.slot),
   }
@@ -48,6 +49,23 @@ test "an id that was never given out is refused" (serial: Int, slot: u64) {
   if forged == id { return }
   expect book.cancel(forged) fails :not_resting
   expect book.order(id) is not none and book.depth.quantity(:buy, :limit(10)) == 5
+}
+
+test "another book's id is refused, even if both books have had the same orders" {
+  var first = Book.new(10), second = Book.new(10)
+  foreign = first.add(limit(:buy, 5, 10))
+  own = second.add(limit(:buy, 5, 10))
+  expect second.cancel(foreign) fails :not_resting
+  expect second.order(own) is not none and second.depth.quantity(:buy, :limit(10)) == 5
+  first.cancel(foreign)
+}
+
+test "a copy of a book knows the ids from before it was made" {
+  var book = Book.new(10)
+  id = book.add(limit(:buy, 5, 10))
+  var what_if = copy book
+  what_if.cancel(id)
+  expect what_if.order(id) is none and book.order(id) == limit(:buy, 5, 10)
 }
 
 test "an order that would overflow its side is refused until there's room" {

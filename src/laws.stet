@@ -21,3 +21,16 @@ pub fn cancel_is_final(edit book: Book, id: OrderId, later: [Step]) -> Bool {
   book.cancel(id) catch refusal { return refusal == :not_resting }
   false
 }
+
+// An id that one book gave out can't take away another book's order. A copy has its original's tag,
+// so this says nothing about the ids that those two give out after they part.
+pub fn other_books_id_is_refused(edit issuer: Book, edit other: Book, order: Order) -> Bool {
+  require issuer.tag != other.tag
+
+  claim succeeds and result
+  claim identical(other, old other)
+
+  id = issuer.add(order) catch _ { return true }
+  other.cancel(id) catch refusal { return refusal == :not_resting }
+  false
+}
