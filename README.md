@@ -60,7 +60,7 @@ A change takes time for each level that the price moves across, and for each lev
 ## What's proved
 These hold for every book, after any adds and cancels. The claims are in src/book.stet, src/rules.stet and src/laws.stet.
 - Each level's recorded quantity equals the sum of the resting orders at that level, and so do the market orders' totals. A price has a level exactly when an order rests there.
-- A cancel is refused exactly when its order isn't resting, and then the book is unchanged. An add is refused exactly when its side's total would pass 2^63 - 1, and then too the book is unchanged. Neither one alters any other order.
+- A cancel is refused exactly when its order isn't resting, and then the book is unchanged. An add is refused exactly when its side's total would pass 2^63 - 1, and then too the book is unchanged. An accepted one adds or takes away just its own order, among those that the levels and the price are worked out from.
 - A cancelled order's id is never given out again, so a second cancel is refused however many orders come and go in between.
 - An id from a book with another tag is refused, and changes nothing. The proof stops there: that two new books get different tags is only tested, and fails by chance once in 2^63 pairs. It doesn't cover the ids that a book and its copy give out after the copy is made.
 - The published price is the one that the four rules above pick. Its volume, imbalance and pressure are those of the orders that are resting now.

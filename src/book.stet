@@ -40,6 +40,7 @@ pub type Book {
 
   claim every price: Price { @depth.willing(:buy, price) == demand_at(@orders(), price) }
   claim every price: Price { @depth.willing(:sell, price) == supply_at(@orders(), price) }
+  claim every side: Side { @depth.overall.on(side) == side_total(@orders(), side) }
   claim auction.is_exact(@best, @depth)
   claim auction.is_best(@best, @depth, @reference)
   claim every id: OrderId { @order(id) is none or @is_used(id) }
@@ -87,9 +88,11 @@ pub fn Book.indicative(self) -> Quote? {
 
 // Adds an order, and returns the id to cancel it by.
 pub fn Book.add(edit self, order: Order) -> OrderId {
-  claim fails == (old @depth.overall.on(order.side) + order.quantity > Int.max_value())
+  claim fails == not fits((old self).orders(), order)
+  claim if fails { fails Refusal.too_much_quantity }
   claim if fails { identical(self, old self) } else { @reference == old @reference }
   claim if succeeds { not (old self).is_used(result) and @order(result) == order }
+  claim if succeeds { is_one_more(@orders(), (old self).orders(), order) }
   claim if succeeds {
     every other: OrderId { other == result or @order(other) == (old self).order(other) }
   }
@@ -106,8 +109,13 @@ pub fn Book.add(edit self, order: Order) -> OrderId {
 pub fn Book.cancel(edit self, id: OrderId) {
   // Cancelling an unknown order, or one already cancelled, is refused and changes nothing.
   claim fails == ((old self).order(id) is none)
+  claim if fails { fails Refusal.not_resting }
   claim if fails { identical(self, old self) } else { @reference == old @reference }
   claim @order(id) is none
+  claim if (old self).order(id) is some(order) {
+    is_one_more((old self).orders(), @orders(), order)
+  }
+
   claim every other: OrderId { other == id or @order(other) == (old self).order(other) }
 
   order = @order(id) else fail Refusal.not_resting
@@ -131,6 +139,10 @@ proof fn removal_subtracts(orders: [Order], at: Int) {
     every kind: Kind {
       resting(left, side, kind) == resting(orders, side, kind) - resting([orders[at]], side, kind)
     }
+  }
+
+  claim every side: Side {
+    side_total(left, side) == side_total(orders, side) - side_total([orders[at]], side)
   }
 
   claim every price: Price {

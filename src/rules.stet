@@ -5,6 +5,22 @@ pub spec fn resting(orders: [Order], side: Side, kind: Kind) -> Int {
   orders.sum(order => if order.side == side and order.kind == kind { order.quantity } else { 0 })
 }
 
+pub spec fn side_total(orders: [Order], side: Side) -> Int {
+  orders.sum(order => if order.side == side { order.quantity } else { 0 })
+}
+
+// Whether the order's side would still add up to an Int with it.
+pub spec fn fits(orders: [Order], order: Order) -> Bool {
+  side_total(orders, order.side) + order.quantity <= Int.max_value()
+}
+
+// Whether `more` has the orders of `fewer`, and `order`, and no others.
+pub spec fn is_one_more(more: [Order], fewer: [Order], order: Order) -> Bool {
+  every counted: Order {
+    more.count_of(counted) == fewer.count_of(counted) + Int(counted == order)
+  }
+}
+
 pub spec fn demand_at(orders: [Order], price: Price) -> Int {
   orders.sum(order => {
     is_willing = order.kind is :market or (order.kind is :limit(most) and price <= most)
