@@ -58,18 +58,19 @@ A book refuses another book's ids, which it tells from its own by a 63-bit tag t
 A change takes time for each level that the price moves across, and for each level above one that it opens or closes. Replaying a million changes took about half a second with 20,000 levels, 3 seconds with 100,000, and 70 when nearly every order had a price of its own.
 
 ## What's proved
-These hold for every book, after any adds and cancels. The claims are in src/book.stet, src/rules.stet and src/laws.stet.
+These hold for every book, after any adds and cancels. The claims are in src/book.stet, src/rules.stet, src/laws.stet and src/replay.stet.
 - Each level's recorded quantity equals the sum of the resting orders at that level, and so do the market orders' totals. A price has a level exactly when an order rests there.
 - A cancel is refused exactly when its order isn't resting, and then the book is unchanged. An add is refused exactly when its side's total would pass 2^63 - 1, and then too the book is unchanged. An accepted one adds or takes away just its own order, among those that the levels and the price are worked out from.
 - A cancelled order's id is never given out again, so a second cancel is refused however many orders come and go in between.
 - An id from a book with another tag is refused, and changes nothing. The proof stops there: that two new books get different tags is only tested, and fails by chance once in 2^63 pairs. It doesn't cover the ids that a book and its copy give out after the copy is made.
+- In a replay, `cancel NAME` is accepted exactly when an order of that name is resting, and takes away that order and no other. A cancelled name never has an order again. An add is accepted exactly when its name is new and its side has room.
 - The published price is the one that the four rules above pick. Its volume, imbalance and pressure are those of the orders that are resting now.
 - No price matches more volume, even one that's not in the book. So there's a published price whenever anything could match.
 - The published volume is enough to fill every order whose limit is better than the published price, along with the market orders on its side.
 - No sum in this code overflows, and no index is out of range.
 
 ## What's only tested
-- Reading the order file, finding an order by its name, the printed lines and the exit codes.
+- Reading the order file, handing its changes to the replay, the printed lines and the exit codes.
 - That prices come out as orders arrive on a pipe (test/live.sh).
 
 The tests also compare the book with a slow model after every step, and all that the command prints with that model, on drawn order files. slow/million.sh replays a million changes.

@@ -1,7 +1,7 @@
 // Applies an order file's changes to a book, and words what's published.
-import ./book { Book, OrderId, Refusal }
+import ./book { Book, OrderId, Refusal, fits, is_one_more }
 import ./order_file { Change }
-import ./orders { Price }
+import ./orders { Order, Price }
 import ./quotes { Quote }
 
 pub type Replay {
@@ -10,13 +10,71 @@ pub type Replay {
   // A name stays here after its order is cancelled, so a repeated cancel can't hit a newer order.
   ids: Map<Text, OrderId>,
 }
+  // No two names have the same id, and no later order will get one of theirs.
+  claim every _, id in @ids { @book.is_used(id) }
+  claim every name, id in @ids {
+    every other, other_id in @ids { name == other or id != other_id }
+  }
+
+  // Once a name's order is cancelled, that name never has an order again.
+  claim every method {
+    every name: Text {
+      if (old self).is_cancelled(name) { @is_cancelled(name) }
+    }
+  }
+
+// The resting order that has this name.
+pub spec fn Replay.order(self, name: Text) -> Order? { @book.order(try @ids.get(name)) }
+
+pub spec fn Replay.is_taken(self, name: Text) -> Bool { @ids.has(name) }
+
+pub spec fn Replay.is_cancelled(self, name: Text) -> Bool {
+  @is_taken(name) and @order(name) is none
+}
+
+spec fn changes_only(before: Replay, after: Replay, name: Text) -> Bool {
+  after.book.reference == before.book.reference and every other: Text {
+    other == name
+      or (after.order(other) == before.order(other)
+        and after.is_taken(other) == before.is_taken(other))
+  }
+}
 
 pub data NameTaken {}
 
-pub fn Replay.new(reference: Price) -> Replay { Replay { book: Book.new(reference), ids: Map() } }
+pub fn Replay.new(reference: Price) -> Replay {
+  claim result.book.reference == reference and result.book.orders().is_empty()
+  claim every name: Text { not result.is_taken(name) }
+
+  Replay { book: Book.new(reference), ids: Map() }
+}
 
 pub fn Replay.apply(edit self, change: Change) {
   claim if fails { identical(self, old self) }
+  claim if change is :add(name, order) {
+    if (old self).is_taken(name) {
+      fails NameTaken
+    } else if not fits((old @book).orders(), order) {
+      fails Refusal.too_much_quantity
+    } else {
+      succeeds
+        and @order(name) == order
+        and is_one_more(@book.orders(), (old @book).orders(), order)
+        and changes_only(old self, self, name)
+    }
+  }
+
+  // A cancel takes away the order of that name, and no other.
+  claim if change is :cancel(name) {
+    if (old self).order(name) is some(order) {
+      succeeds
+        and @is_cancelled(name)
+        and is_one_more((old @book).orders(), @book.orders(), order)
+        and changes_only(old self, self, name)
+    } else {
+      fails Refusal.not_resting
+    }
+  }
 
   match change {
     :add(name, order) => {
