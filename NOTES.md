@@ -19,3 +19,6 @@
 - An order file can use a name only once, even if its order was cancelled, so that a repeated cancel can't take away a newer order. An order that was refused doesn't use up its name.
 - Every accepted change prints a line, even if the price is the same as before. A refused one prints no price.
 - The reference price is fixed when the book is made.
+- Names are compared exactly, so `a` and `A` are different orders.
+- A price may have a sign, an exponent or spare zeros, as in `+5`, `1e3` and `1.000000000`. One that would have to be rounded is refused.
+- If its output can't be written, the command exits with 101, or quietly with 141 if the reader has gone.

@@ -27,6 +27,19 @@ test "a price is never rounded or cut down" {
   expect parse_line("buy a 1 {price}") fails :bad_price
 }
 
+test "a price may have a sign, an exponent or spare zeros" {
+  price = each("0.5", "+0.5", ".5", "5e-1", "0.500000000")
+  expect parse_line("buy a 1 {price}")
+    == :add("a", Order { side: :buy, quantity: 1, kind: :limit(0.5) })
+}
+
+test "a price is refused just past either end of its range" {
+  expect parse_line("buy a 1 {each("92233720368.54775807", "-92233720368.54775808")}") succeeds
+  expect parse_line(
+    "buy a 1 {each("92233720368.54775808", "-92233720368.54775809")}"
+  ) fails :bad_price
+}
+
 test "every order can be written in a file" (order: Order) {
   price = if order.kind is :limit(limit) { limit.text() } else { "market" }
   expect parse_line("{order.side.name} a {order.quantity} {price}") == :add("a", order)

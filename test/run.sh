@@ -23,6 +23,12 @@ printf '1: no price\n2: price 10.5 volume 3 imbalance 2 buy\n3: no price\n' > ex
 expect_exit 0 "$PROGRAM" --reference 10 orders
 diff expected out
 
+# Prices that were lost mustn't look like a replay that went well.
+if [ -w /dev/full ]; then
+  expect_exit 101 sh -c '"$PROGRAM" --reference 10 orders > /dev/full'
+  expect_text err "couldn't write"
+fi
+
 echo 'cancel a' >> orders
 expect_exit 1 "$PROGRAM" --reference 10 < orders
 diff expected out
