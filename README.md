@@ -67,10 +67,11 @@ These hold for every book, after any adds and cancels. The claims are in src/boo
 - The published price is the one that the four rules above pick. Its volume, imbalance and pressure are those of the orders that are resting now.
 - No price matches more volume, even one that's not in the book. So there's a published price whenever anything could match.
 - The published volume is enough to fill every order whose limit is better than the published price, along with the market orders on its side.
-- No sum in this code overflows, and no index is out of range.
+- No sum of quantities or difference of prices overflows, and no index is out of range. Two counters, of a book's orders and of a file's lines, are checked at run time instead, and would panic at 2^63.
 
 ## What's only tested
 - Reading the order file, handing its changes to the replay, the printed lines and the exit codes.
+- That `Book.new` gives each book a different tag.
 - That prices come out as orders arrive on a pipe (test/live.sh).
 
 The tests also compare the book with a slow model after every step, and all that the command prints with that model, on drawn order files. slow/million.sh replays a million changes.

@@ -1,4 +1,7 @@
 // Rules that span several calls. Each function makes those calls, and is only here to be proved.
+
+must be proved
+
 import ./book { Book, OrderId }
 import ./orders { Order }
 
