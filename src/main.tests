@@ -89,6 +89,13 @@ test "a line that can't be read stops the replay" with scenarios {
   })
 }
 
+test "orders aren't lost in a comment that ends with a carriage return alone" with scenarios {
+  with_tool(() => {
+    run = run_command("-r 10", input: "# side, name, quantity, price\rbuy a 5 10\rsell b 5 10\r")
+    expect run.exit_code == 2 and run.stdout == "" and run.stderr.contains("line 1: ")
+  })
+}
+
 test "a missing file or a wrong option exits with 2" with scenarios {
   with_tool(() => {
     expect run_command("-r 10 x")
