@@ -225,11 +225,10 @@ fn published(model: Model) -> Text {
   "price {tick.printed} volume {min(quote.demand, quote.supply)} imbalance {surplus.abs()}{side}"
 }
 
-fn expect_as_modeled(lines: [Line], reference: Tick, name_count: Int) {
+fn modeled(lines: [Line], reference: Tick, name_count: Int) -> CommandResult {
   var expected = ModelReplay { model: Model { reference: reference.price } }
-  var input = "", stdout = "", stderr = ""
+  var stdout = "", stderr = ""
   for index, line in lines {
-    input.add("{written(line, name_count)}\n")
     if line is :comment | :blank { continue }
     if expected.refusal_of(line, name_count) is some(reason) {
       stderr.add("opening-price: line {index + 1}: refused: {reason}\n")
@@ -238,10 +237,14 @@ fn expect_as_modeled(lines: [Line], reference: Tick, name_count: Int) {
     }
   }
 
-  exit_code = if stderr.is_empty() { 0 } else { 1 }
+  CommandResult { exit_code: if stderr.is_empty() { 0 } else { 1 }, stdout, stderr }
+}
+
+fn expect_as_modeled(lines: [Line], reference: Tick, name_count: Int) {
+  input = lines.map(line => "{written(line, name_count)}\n").join("")
   with_tool(() => {
     expect run_command("-r {reference.written}", input: input)
-      == CommandResult { exit_code, stdout, stderr }
+      == modeled(lines, reference, name_count)
   })
 }
 
@@ -267,4 +270,30 @@ test "it does so over a long file, which ends by cancelling every name" (seed: u
 
   for name in 0..name_count { lines.push(:cancel(u8(name))) }
   expect_as_modeled(lines, reference, name_count)
+}
+
+table Ending | characters: Str {
+  lf         | "\n"
+  cr_lf      | "\r\n"
+  cr         | "\r"
+}
+
+// Each line is indented, so that a CR and a blank line's LF don't make one ending.
+test "however its lines end, a file is replayed in full or the replay says where it stopped" (
+  ended: List<(Line, Ending)>,
+) with scenarios {
+  name_count = odd_names.size
+  input = ended.map(((line, ending)) => " {written(line, name_count)}{ending.characters}").join("")
+  lines = ended.map(((line, _)) => line)
+  with_tool(() => {
+    run = run_command("-r 10", input: input)
+    if run == modeled(lines, :ten, name_count) { return }
+
+    // Only a CR alone may stop it, and all that came before is answered.
+    first_cr = ended.find_where(((_, ending)) => ending == :cr)
+    expect first_cr is some(at)
+      and run.exit_code == 2
+      and run.stdout == modeled(lines[..at], :ten, name_count).stdout
+      and run.stderr.contains("line {at + 1}: ")
+  })
 }
