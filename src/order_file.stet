@@ -6,6 +6,7 @@ pub type Change = add(name: Text, order: Order) | cancel(name: Text)
 
 pub table Mistake | message: Str {
   not_utf8        | "the line isn't UTF-8"
+  bad_ending      | "lines have to end with LF or CR LF, and not with CR alone"
   bad_form        | "expected buy or sell with a name, a quantity and a price, or cancel with a name"
   bad_quantity    | "the quantity has to be a whole number from 1 to 9223372036854775807"
   bad_price       | "the price has to be the word market, or a number with at most 8 decimal places and within 92233720368 of 0"
@@ -13,6 +14,8 @@ pub table Mistake | message: Str {
 
 // Returns none for a blank line or a comment.
 pub fn parse_line(line: [u8]) -> Change? {
+  // An editor shows what follows a CR as another line, which a comment here would swallow.
+  if line.trim_chars("\r").has('\r') { fail Mistake.bad_ending }
   if line.trim_start().starts_with("#") { return none }
   text = line.utf8() else fail Mistake.not_utf8
   match text.words().list() {

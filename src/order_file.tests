@@ -17,6 +17,11 @@ test "each kind of mistake is named" {
   ) fails :bad_form
 }
 
+test "a carriage return is a mistake inside a line, but not at either end" {
+  expect parse_line(each("# x\rcancel a", "cancel a\rcancel b", "cancel\ra")) fails :bad_ending
+  expect parse_line(each("cancel a\r", "\rcancel a")) == :cancel("a")
+}
+
 test "a quantity is a whole number that's at least 1, and fits" {
   quantity = each("0", "-1", "1.5", "many", "9223372036854775808")
   expect parse_line("buy a {quantity} 10") fails :bad_quantity
