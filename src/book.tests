@@ -68,6 +68,16 @@ test "a copy of a book knows the ids from before it was made" {
   expect what_if.order(id) is none and book.order(id) == limit(:buy, 5, 10)
 }
 
+test "after going back to a saved copy, an undone order's id can't cancel a newer order" {
+  var book = Book.new(10)
+  saved = copy book
+  undone = book.add(limit(:buy, 5, 10))
+  book = copy saved
+  newer = book.add(limit(:sell, 700, 12))
+  expect book.cancel(undone) fails :not_resting
+  expect book.order(newer) == limit(:sell, 700, 12)
+}
+
 test "an order that would overflow its side is refused until there's room" {
   var book = Book.new(10)
   huge = book.add(limit(:buy, Int.max_value(), 10))
