@@ -57,14 +57,7 @@ fn check(steps: [Step], reference: Price) {
         add(edit book, edit model, edit ids, Order { side, quantity, kind: :limit(Price(tick)) })
       :market(side, quantity) =>
         add(edit book, edit model, edit ids, Order { side, quantity, kind: :market })
-      :cancel(choice) => if not ids.is_empty() {
-        arrival = Int(choice) % ids.size
-        if model.resting.swap_remove(arrival) is none {
-          expect book.cancel(ids[arrival]) fails :not_resting
-        } else {
-          book.cancel(ids[arrival])
-        }
-      }
+      :cancel(choice) => cancel(edit book, edit model, ids, choice)
     }
 
     expect_same(book, model)
@@ -74,6 +67,16 @@ fn check(steps: [Step], reference: Price) {
 fn add(edit book: Book, edit model: Model, edit ids: List<OrderId>, order: Order) {
   model.resting[ids.size] = order
   ids.push(book.add(order))
+}
+
+fn cancel(edit book: Book, edit model: Model, ids: [OrderId], choice: u8) {
+  if ids.is_empty() { return }
+  arrival = Int(choice) % ids.size
+  if model.resting.swap_remove(arrival) is none {
+    expect book.cancel(ids[arrival]) fails :not_resting
+  } else {
+    book.cancel(ids[arrival])
+  }
 }
 
 fn expect_same(book: Book, model: Model) {
@@ -105,4 +108,41 @@ test "they agree over a long auction, in which every order is cancelled in the e
 
   for arrival in 0..150 { steps.push(:cancel(u8(arrival))) }
   check(steps, 0.5)
+}
+
+// Several books, some of them copies, and any id may be tried on any of them.
+type FamilyStep = new | copy_of(book: u8) | add(book: u8) | cancel(book: u8, id: u8)
+
+test "an id cancels the order that it was given for, in the books that have it, and no other" (
+  steps: List<FamilyStep>,
+) {
+  var books: List<Book> = [Book.new(10)], models: List<Model> = [Model { reference: 10 }]
+  var ids = List<OrderId>()
+  for step in steps {
+    match step {
+      :new => {
+        books.push(Book.new(10))
+        models.push(Model { reference: 10 })
+      }
+      :copy_of(book) => {
+        at = Int(book) % books.size
+        books.push(copy books[at])
+        models.push(copy models[at])
+      }
+      :add(book) => {
+        at = Int(book) % books.size
+        order = Order { side: :buy, quantity: 1, kind: :limit(10) }
+        add(edit books[at], edit models[at], edit ids, order)
+      }
+      :cancel(book, id) => {
+        at = Int(book) % books.size
+        cancel(edit books[at], edit models[at], ids, id)
+      }
+    }
+
+    for at, book in books {
+      expect_same(book, models[at])
+      for arrival, id in ids { expect book.order(id) == models[at].resting.get(arrival) }
+    }
+  }
 }
