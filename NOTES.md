@@ -5,11 +5,10 @@
 - **What if the book has only market orders?** It then has no prices, so they match at the reference price.
 - **What is market pressure when tied prices disagree?** Some may leave buyers over, and others sellers. The highest of the first kind and the lowest of the second stay in, and the reference decides between those two. Taking the nearest of them all could leave an order unfilled that offered a better price than the opening one.
 - **What if two prices are equally near the reference?** The higher one is published.
-- **Is a copy of a book another book?** It's taken to be the same one, so that earlier ids work in both. The original and the copy may then give one id to different orders, and neither refuses the other's.
 
 ## Rules that must always hold
 1. Each level's recorded quantity equals the sum of the resting orders at that level.
-2. Cancelling an unknown order, or one already cancelled, is refused and leaves the book unchanged, however many orders have come and gone since. Another book's order counts as unknown.
+2. Cancelling an unknown order, or one already cancelled, is refused and leaves the book unchanged, however many orders have come and gone since. Another book's order counts as unknown, and so does one that was added to a copy of this book, or to its original, after the copy was made.
 3. The published price matches at least as much volume as any other price in the book, and among those with equal volume no price has a smaller imbalance.
 4. A tie that's left goes to the side under market pressure, and then to the price nearest the reference.
 5. What's published is never stale: its volume is what the resting orders would match at its price, and there's a price whenever anything could match.

@@ -53,7 +53,7 @@ Import src/book.stet, as demo/main.stet does:
 
 `add` and `cancel` fail with a `Refusal`, and `book.order(id)` finds a resting order. A quote also has `imbalance()` and `pressure()`. `book.depth.levels` lists the levels from the lowest price up, and `book.depth.market` has the market orders' totals.
 
-A book refuses another book's ids, which it tells from its own by a 63-bit tag that `Book.new` draws at random. A copy of a book keeps that tag, and so knows the earlier ids. The original and the copy may then give the same id to different orders, so use a later id only with the one that gave it out.
+A book refuses another book's ids, which it tells from its own by a 63-bit tag that `Book.new` draws at random. A copy of a book keeps that tag, and so knows the earlier ids. Each `add` draws another 63 bits for its id, so the original and the copy refuse each other's later ids.
 
 A change takes time for each level that the price moves across, and for each level above one that it opens or closes. Replaying a million changes took about half a second with 20,000 levels, 3 seconds with 100,000, and 70 when nearly every order had a price of its own.
 
@@ -71,7 +71,7 @@ These hold for every book, after any adds and cancels. The claims are in src/boo
 
 ## What's only tested
 - Reading the order file, handing its changes to the replay, the printed lines and the exit codes.
-- That `Book.new` gives each book a different tag.
+- That `Book.new` gives each book a different tag, and that a book and its copy refuse each other's later ids.
 - That prices come out as orders arrive on a pipe (test/live.sh).
 
 The tests also compare the book with a slow model after every step, and all that the command prints with that model, on drawn order files. slow/million.sh replays a million changes.

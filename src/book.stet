@@ -9,14 +9,16 @@ import ./depth { Depth }
 import ./orders { Kind, Order, Price, Side }
 import ./quotes { Quote }
 
-// An id belongs to the book that gave it out, which never gives it out again.
+// An id belongs to the book that gave it out, which never gives it out again. It also works in a
+// copy that's made of that book while the order rests.
 pub data OrderId {
   book_tag: Int,
   serial: Int,      // needed because IdMap's claims don't say that a removed id stays unused
+  nonce: Int,       // drawn at random, since a book and its copy count the same serials
   slot: Id<Entry>,  // finds the order quickly
 }
 
-pub data Entry { serial: Int, order: Order }
+pub data Entry { serial: Int, nonce: Int, order: Order }
 
 pub table Refusal   | message: Str {
   not_resting       | "the order is unknown, or is already cancelled"
@@ -77,7 +79,7 @@ pub fn Book.new(reference: Price) -> Book {
 pub fn Book.order(self, id: OrderId) -> Order? {
   if id.book_tag != @tag { return none }
   entry = try @entries.get(id.slot)
-  if entry.serial == id.serial { entry.order } else { none }
+  if entry.serial == id.serial and entry.nonce == id.nonce { entry.order } else { none }
 }
 
 // Returns the indicative opening price and what would match there, or none if nothing would match
@@ -103,7 +105,8 @@ pub fn Book.add(edit self, order: Order) -> OrderId {
 
   serial = @next_serial
   @next_serial += 1
-  OrderId { book_tag: @tag, serial, slot: @entries.add(Entry { serial, order }) }
+  nonce = clock.random_id(Int.max_value())
+  OrderId { book_tag: @tag, serial, nonce, slot: @entries.add(Entry { serial, nonce, order }) }
 }
 
 pub fn Book.cancel(edit self, id: OrderId) {

@@ -37,12 +37,13 @@ test "no cancelled id comes back, though its place is taken a thousand times" {
   expect book.depth.quantity(:buy, :limit(10)) == 5
 }
 
-test "an id that was never given out is refused" (tag: Int, serial: Int, slot: u64) {
+test "an id that was never given out is refused" (tag: Int, serial: Int, nonce: Int, slot: u64) {
   var book = Book.new(10)
   id = book.add(limit(:buy, 5, 10))
   forged = OrderId {
     book_tag: each(tag, id.book_tag),
     serial: each(serial, id.serial),
+    nonce: each(nonce, id.nonce),
     slot: each(Id.from_number<Entry>(slot), id.slot),
   }
 

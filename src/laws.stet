@@ -26,7 +26,7 @@ pub fn cancel_is_final(edit book: Book, id: OrderId, later: [Step]) -> Bool {
 }
 
 // An id that one book gave out can't take away another book's order. A copy has its original's tag,
-// so this says nothing about the ids that those two give out after they part.
+// so this says nothing about those two, whose later ids differ by their nonces.
 pub fn other_books_id_is_refused(edit issuer: Book, edit other: Book, order: Order) -> Bool {
   require issuer.tag != other.tag
 
