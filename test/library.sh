@@ -1,0 +1,14 @@
+#!/bin/sh
+# Adds the library to another project, as a vendor would, and runs the demo there.
+set -eu
+
+project=$(cd "$(dirname "$0")/.." && pwd)
+stet new vendor tool empty
+cd vendor
+stet add "$project" exchange/opening_price
+echo '  may use Random' >> package.stet
+
+echo 'import exchange/opening_price { Book, Order }' > src/main.stet
+grep -v '^import ' "$project/demo/main.stet" >> src/main.stet
+stet run > out
+echo '200 at 10.10000000' | diff - out
