@@ -38,10 +38,9 @@ A name is any word, and a quantity is a whole number from 1. A price has up to 8
 A refused change is reported on standard error, the replay goes on, and the exit code is 1. A line that can't be read stops the replay with 2, as does a wrong option or a missing file.
 
 ## The library
-Import src/book.stet, as demo/main.stet does:
+Add it to your project with `stet add DIR exchange/opening_price`, where DIR is this folder, and write `may use Random` below its entry in your package.stet. Then use it as demo/main.stet does:
 
-    import /src/book { Book }
-    import /src/orders { Order }
+    import exchange/opening_price { Book, Order }
 
     fn main() {
       var book = Book.new(reference: 10)
@@ -58,7 +57,7 @@ A book refuses another book's ids, which it tells from its own by a 63-bit tag t
 A change takes time for each level that the price moves across, and for each level above one that it opens or closes. Replaying a million changes took about half a second with 20,000 levels, 3 seconds with 100,000, and 70 when nearly every order had a price of its own.
 
 ## What's proved
-These hold for every book, after any adds and cancels. The claims are in src/book.stet, src/rules.stet, src/laws.stet and src/replay.stet.
+These hold for every book, after any adds and cancels. The claims are in opening_price.stet, rules.stet, src/laws.stet and src/replay.stet.
 - Each level's recorded quantity equals the sum of the resting orders at that level, and so do the market orders' totals. A price has a level exactly when an order rests there.
 - A cancel is refused exactly when its order isn't resting, and then the book is unchanged. An add is refused exactly when its side's total would pass 2^63 - 1, and then too the book is unchanged. An accepted one adds or takes away just its own order, among those that the levels and the price are worked out from.
 - A cancelled order's id is never given out again, so a second cancel is refused however many orders come and go in between.

@@ -1,6 +1,5 @@
 // Uses the library directly, as README.md shows.
-import /src/book { Book }
-import /src/orders { Order }
+import opening_price { Book, Order }
 
 fn main() {
   var book = Book.new(reference: 10)

@@ -2,7 +2,7 @@
 
 must be proved
 
-import ./book { Book, OrderId }
+import ../opening_price { Book, OrderId }
 import ./orders { Order }
 
 pub type Step = add(Order) | cancel(OrderId)

@@ -8,7 +8,7 @@ must only panic explicitly
 import cli
 import io
 import system
-import ./book { Refusal }
+import ../opening_price { Refusal }
 import ./order_file { Mistake }
 import ./orders { Price }
 import ./replay { NameTaken, Replay }

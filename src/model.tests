@@ -1,7 +1,7 @@
 // Compares the book with a slow model, which works everything out again from the resting orders.
 import maps
 import random
-import ./book { Book, OrderId }
+import ../opening_price { Book, OrderId }
 import ./orders { Kind, Order, Price, Side }
 import ./quotes { Quote }
 

@@ -1,5 +1,5 @@
 // Applies an order file's changes to a book, and words what's published.
-import ./book { Book, OrderId, Refusal, fits, is_one_more }
+import ../opening_price { Book, OrderId, Refusal, fits, is_one_more }
 import ./order_file { Change }
 import ./orders { Order, Price }
 import ./quotes { Quote }

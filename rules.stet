@@ -1,5 +1,5 @@
 // What every book promises, stated from its resting orders alone.
-part of book
+part of opening_price
 
 pub spec fn resting(orders: [Order], side: Side, kind: Kind) -> Int {
   orders.sum(order => if order.side == side and order.kind == kind { order.quantity } else { 0 })

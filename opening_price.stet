@@ -1,13 +1,28 @@
 // The order book before the open, and the price at which it would open if the auction ended now.
 // Orders rest in it until they're cancelled, and none of them trade.
+pub module
+
 part rules
+
+must be proved
 
 import clock
 import idmap { Id, IdMap }
-import ./auction
-import ./depth { Depth }
-import ./orders { Kind, Order, Price, Side }
-import ./quotes { Quote }
+import ./src/auction
+import ./src/depth as depth_types
+import ./src/orders as order_types
+import ./src/quotes
+
+pub type Order = order_types.Order
+pub type Side = order_types.Side
+pub type Quantity = order_types.Quantity
+pub type Kind = order_types.Kind
+pub type Price = order_types.Price
+pub type Quote = quotes.Quote
+pub type Depth = depth_types.Depth
+pub type Level = depth_types.Level
+pub type Totals = depth_types.Totals
+pub type Total = depth_types.Total
 
 // An id belongs to the book that gave it out, which never gives it out again. It also works in a
 // copy that's made of that book while the order rests.
@@ -67,7 +82,7 @@ pub spec fn Book.is_used(self, id: OrderId) -> Bool {
 // Whether this id has no order, and never will.
 pub spec fn Book.is_retired(self, id: OrderId) -> Bool { @is_used(id) and @order(id) is none }
 
-pub fn Book.new(reference: Price) -> Book {
+pub fn Book.new(reference: Price) -> Book uses Random {
   claim result.orders().is_empty() and result.reference == reference
 
   best = Quote { price: reference, demand: 0, supply: 0 }
@@ -89,7 +104,7 @@ pub fn Book.indicative(self) -> Quote? {
 }
 
 // Adds an order, and returns the id to cancel it by.
-pub fn Book.add(edit self, order: Order) -> OrderId {
+pub fn Book.add(edit self, order: Order) -> OrderId fails Refusal uses Random {
   claim fails == not fits((old self).orders(), order)
   claim if fails { fails Refusal.too_much_quantity }
   claim if fails { identical(self, old self) } else { @reference == old @reference }
@@ -109,7 +124,7 @@ pub fn Book.add(edit self, order: Order) -> OrderId {
   OrderId { book_tag: @tag, serial, nonce, slot: @entries.add(Entry { serial, nonce, order }) }
 }
 
-pub fn Book.cancel(edit self, id: OrderId) {
+pub fn Book.cancel(edit self, id: OrderId) fails Refusal {
   // Cancelling an unknown order, or one already cancelled, is refused and changes nothing.
   claim fails == ((old self).order(id) is none)
   claim if fails { fails Refusal.not_resting }
