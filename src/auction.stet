@@ -3,7 +3,8 @@
 // As the price rises, demand falls and supply rises. So the levels get better up to the best one,
 // and worse after it, and a level that beats both of its neighbors beats all the rest. A change
 // seldom moves the best price far, so the search starts from the last one.
-import ./depth { Depth, Level }
+import cost
+import ./depth { Depth, Level, most_steps }
 import ./orders { Price }
 import ./quotes { Quote }
 
@@ -32,6 +33,7 @@ pub fn best_quote(depth: Depth, start: Quote, reference: Price) -> Quote {
   proved require is_exact(start, depth)
   claim is_exact(result, depth)
   claim is_best(result, depth, reference)
+  claim cost.steps() <= most_steps
 
   levels = depth.levels
   if levels.is_empty() { return Quote { ..start, price: reference } }

@@ -1,5 +1,9 @@
 // The quantity that rests at each price level, and in market orders.
+import cost
 import ./orders { Kind, Order, Price, Side, accepts }
+
+// A limit on the work of changing the levels or searching them, however many there are.
+pub const most_steps = 1000
 
 pub type Total = Int where it >= 0
 
@@ -99,6 +103,7 @@ pub fn Depth.add(edit self, order: Order) {
   proved require @has_room_for(order)
   claim is_changed_by(old self, self, order, order.quantity)
   claim is_willing_changed_by(old self, self, order, order.quantity)
+  claim cost.steps() <= most_steps
 
   match order.kind {
     :market => @market.change(order.side, order.quantity)
@@ -116,6 +121,7 @@ pub fn Depth.remove(edit self, order: Order) {
   proved require order.quantity <= @quantity(order.side, order.kind)
   claim is_changed_by(old self, self, order, -order.quantity)
   claim is_willing_changed_by(old self, self, order, -order.quantity)
+  claim cost.steps() <= most_steps
 
   match order.kind {
     :market => @market.change(order.side, -order.quantity)
