@@ -5,11 +5,13 @@ pub module
 part rules
 
 must be proved
+must only panic explicitly
 
 import clock
 import idmap { Id, IdMap }
 import ./src/auction
 import ./src/depth as depth_types
+import ./src/level_tree
 import ./src/orders as order_types
 import ./src/quotes
 
@@ -20,9 +22,9 @@ pub type Kind = order_types.Kind
 pub type Price = order_types.Price
 pub type Quote = quotes.Quote
 pub type Depth = depth_types.Depth
-pub type Level = depth_types.Level
-pub type Totals = depth_types.Totals
-pub type Total = depth_types.Total
+pub type Level = level_tree.Level
+pub type Totals = level_tree.Totals
+pub type Total = level_tree.Total
 
 // An id belongs to the book that gave it out, which never gives it out again. It also works in a
 // copy that's made of that book while the order rests.
@@ -45,7 +47,7 @@ pub type Book {
   pub readonly reference: Price,
   pub readonly entries: IdMap<Entry>,
   pub readonly depth: Depth,
-  best: Quote,  // kept even while nothing would match, since the next search starts from it
+  best: Quote,  // published if anything would match there
   next_serial: Int,
 }
   // Each level's recorded quantity equals the sum of the resting orders at that level.
@@ -116,7 +118,7 @@ pub fn Book.add(edit self, order: Order) -> OrderId fails Refusal uses Random {
 
   if not @depth.has_room_for(order) { fail Refusal.too_much_quantity }
   @depth.add(order)
-  @best = auction.best_quote(@depth, @best.changed_by(order, order.quantity), @reference)
+  @best = auction.best_quote(@depth, @reference)
 
   serial = @next_serial
   @next_serial += 1
@@ -146,7 +148,7 @@ pub fn Book.cancel(edit self, id: OrderId) fails Refusal {
   proof removal_subtracts((old self).orders(), at)
 
   @depth.remove(order)
-  @best = auction.best_quote(@depth, @best.changed_by(order, -order.quantity), @reference)
+  @best = auction.best_quote(@depth, @reference)
 }
 
 proof fn removal_subtracts(orders: [Order], at: Int) {

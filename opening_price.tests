@@ -83,7 +83,7 @@ test "an order that would overflow its side is refused until there's room" {
   var book = Book.new(10)
   huge = book.add(limit(:buy, Int.max_value(), 10))
   expect book.add(limit(:buy, 1, 11)) fails :too_much_quantity
-  expect book.entries.size() == 1 and book.depth.levels.size == 1
+  expect book.entries.size() == 1 and book.depth.levels().size == 1
   book.cancel(huge)
   _ = book.add(limit(:buy, 1, 11))
 }

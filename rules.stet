@@ -51,11 +51,18 @@ pub spec fn is_in_book(orders: [Order], price: Price) -> Bool {
 pub proof fn levels_are_the_resting_orders(book: Book, side: Side, price: Price) {
   spec orders = book.orders()
   claim book.depth.market.on(side) == resting(orders, side, :market)
-  claim every level in book.depth.levels {
+  claim every level in book.depth.all_levels() {
     level.totals.on(side) == resting(orders, side, :limit(level.price))
   }
 
-  claim is_in_book(orders, price) == any level in book.depth.levels { level.price == price }
+  claim is_in_book(orders, price) == any level in book.depth.all_levels() { level.price == price }
+
+  spec levels = book.depth.all_levels()
+  prove is_in_book(orders, price)
+    == (resting(orders, :buy, :limit(price)) > 0 or resting(orders, :sell, :limit(price)) > 0)
+  prove resting(orders, :buy, :limit(price)) == level_tree.recorded(levels, :buy, price)
+  prove resting(orders, :sell, :limit(price)) == level_tree.recorded(levels, :sell, price)
+  level_tree.has_level_if_recorded(levels, price)
 }
 
 pub proof fn published_figures_are_current(book: Book) {

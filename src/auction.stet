@@ -1,10 +1,11 @@
 // Finds the best price to open at, without looking at every level.
 //
 // As the price rises, demand falls and supply rises. So the levels get better up to the best one,
-// and worse after it, and a level that beats both of its neighbors beats all the rest. A change
-// seldom moves the best price far, so the search starts from the last one.
+// and worse after it, and the better of two neighbors shows which way the best one lies. The search
+// goes down the tree of levels, and compares the two that meet in the middle of each branch.
 import cost
-import ./depth { Depth, Level, most_steps }
+import ./depth { Depth, most_steps }
+import ./level_tree { Branch, Level, Totals, Tree, willing, willing_at_the_ends }
 import ./orders { Price }
 import ./quotes { Quote }
 
@@ -21,72 +22,139 @@ pub spec fn quote_at(depth: Depth, price: Price) -> Quote {
 
 // Whether the quote is at the level that beats all the others, or at the reference if there's none.
 pub spec fn is_best(quote: Quote, depth: Depth, reference: Price) -> Bool {
-  if depth.levels.is_empty() { return quote.price == reference }
-  (any level in depth.levels { level.price == quote.price }) and every level in depth.levels {
+  if depth.all_levels().is_empty() { return quote.price == reference }
+  is_best_of(quote, depth.all_levels(), depth, reference)
+}
+
+spec fn is_best_of(quote: Quote, levels: [Level], depth: Depth, reference: Price) -> Bool {
+  (any level in levels { level.price == quote.price }) and every level in levels {
     level.price == quote.price or quote.beats(quote_at(depth, level.price), reference)
   }
 }
 
-// Returns the quote of the best level, or the one at the reference if there are no levels. `start`
-// may be at any price, but has to be up to date.
-pub fn best_quote(depth: Depth, start: Quote, reference: Price) -> Quote {
-  proved require is_exact(start, depth)
+// Returns the quote of the best level, or the one at the reference if there are no levels.
+pub fn best_quote(depth: Depth, reference: Price) -> Quote {
   claim is_exact(result, depth)
   claim is_best(result, depth, reference)
   claim cost.steps() <= most_steps
 
-  levels = depth.levels
-  if levels.is_empty() { return Quote { ..start, price: reference } }
+  tree = depth.tree
+    else return Quote { price: reference, demand: depth.market.buy, supply: depth.market.sell }
 
-  var at = min(depth.position(start.price), levels.size - 1)
-  var best = moved_onto(start, levels[at])
-  while at + 1 < levels.size {
-    invariant 0 <= at < levels.size and best.price == levels[at].price and is_exact(best, depth)
-
-    higher = step_up(best, levels[at], levels[at + 1])
-    if not higher.beats(best, reference) { break }
-    best = higher
-    at += 1
-  }
-
-  while at > 0 {
-    invariant 0 <= at < levels.size and best.price == levels[at].price and is_exact(best, depth)
-    invariant at + 1 == levels.size or best.beats(quote_at(depth, levels[at + 1].price), reference)
-
-    lower = step_down(best, levels[at], levels[at - 1])
-    if not lower.beats(best, reference) { break }
-    best = lower
-    at -= 1
-  }
-
-  proof beats_neighbors_so_all(depth, at, reference)
-  best
+  best_in(tree, depth.market, depth, reference)
 }
 
-// These three are inline, since only their caller knows why their sums can't overflow.
+// Whether each side of the tree still adds up to an Int with `outside`.
+spec fn fits(tree: Tree, outside: Totals) -> Bool {
+  outside.buy + tree.totals().buy <= Int.max_value()
+    and outside.sell + tree.totals().sell <= Int.max_value()
+}
 
-// Moves a quote that's on `level`, or in a gap beside it, to that level's price.
-inline fn moved_onto(quote: Quote, level: Level) -> Quote {
-  Quote {
-    price: level.price,
-    demand: quote.demand + if level.price < quote.price { level.totals.buy } else { 0 },
-    supply: quote.supply + if level.price > quote.price { level.totals.sell } else { 0 },
+// Whether `outside` is what the rest of the book would trade, at any price that the tree spans.
+spec fn is_outside(outside: Totals, tree: Tree, depth: Depth) -> Bool {
+  every price: Price {
+    if tree.first().price <= price <= tree.last().price {
+      is_outside_at(price, outside, tree, depth)
+    }
   }
 }
 
-inline fn step_up(quote: Quote, from: Level, to: Level) -> Quote {
-  Quote {
-    price: to.price,
-    demand: quote.demand - from.totals.buy,
-    supply: quote.supply + to.totals.sell,
+spec fn is_outside_at(price: Price, outside: Totals, tree: Tree, depth: Depth) -> Bool {
+  depth.willing(:buy, price) == outside.buy + willing(tree.levels(), :buy, price)
+    and depth.willing(:sell, price) == outside.sell + willing(tree.levels(), :sell, price)
+}
+
+// Returns the quote of the best level in a part of the tree. Only the claims use `depth`.
+fn best_in(tree: Tree, outside: Totals, depth: Depth, reference: Price) -> Quote {
+  proved require fits(tree, outside) and is_outside(outside, tree, depth)
+  claim is_exact(result, depth)
+  claim is_best_of(result, tree.levels(), depth, reference)
+  claim cost.steps() <= 5 * (tree.height() + 1)
+
+  proof willing_at_the_ends(tree, tree.first().price)
+  :branch(branch) = tree else return lowest_quote(tree, outside)
+  Branch { low, high, .. } = branch
+
+  // The buyers in the high half would pay any price in the low one, and the other way round for
+  // the sellers.
+  outside_low = Totals { ..outside, buy: outside.buy + high.totals().buy }
+  outside_high = Totals { ..outside, sell: outside.sell + low.totals().sell }
+  proof halves_have_outsides(branch, outside, outside_low, outside_high, depth)
+  proof willing_at_the_ends(low, low.last().price)
+  proof willing_at_the_ends(high, high.first().price)
+
+  if lowest_quote(high, outside_high).beats(highest_quote(low, outside_low), reference) {
+    best = best_in(high, outside_high, depth, reference)
+    prove every level in low.levels() { best.beats(quote_at(depth, level.price), reference) } by {
+      stays_worse(depth, high.first().price, low.last().price, level.price, reference)
+      if best.price != high.first().price {
+        stays_worse(depth, best.price, high.first().price, level.price, reference)
+      }
+    }
+
+    best
+  } else {
+    best = best_in(low, outside_low, depth, reference)
+    prove every level in high.levels() { best.beats(quote_at(depth, level.price), reference) } by {
+      stays_worse(depth, low.last().price, high.first().price, level.price, reference)
+      if best.price != low.last().price {
+        stays_worse(depth, best.price, low.last().price, level.price, reference)
+      }
+    }
+
+    best
   }
 }
 
-inline fn step_down(quote: Quote, from: Level, to: Level) -> Quote {
+// The quotes at a tree's first and last levels.
+
+fn lowest_quote(tree: Tree, outside: Totals) -> Quote {
+  proved require fits(tree, outside)
+
   Quote {
-    price: to.price,
-    demand: quote.demand + to.totals.buy,
-    supply: quote.supply - from.totals.sell,
+    price: tree.first().price,
+    demand: outside.buy + tree.totals().buy,
+    supply: outside.sell + tree.first().totals.sell,
+  }
+}
+
+fn highest_quote(tree: Tree, outside: Totals) -> Quote {
+  proved require fits(tree, outside)
+
+  Quote {
+    price: tree.last().price,
+    demand: outside.buy + tree.last().totals.buy,
+    supply: outside.sell + tree.totals().sell,
+  }
+}
+
+proof fn halves_have_outsides(
+  branch: Branch,
+  outside: Totals,
+  for_low: Totals,
+  for_high: Totals,
+  depth: Depth,
+) {
+  require is_outside(outside, :branch(branch), depth)
+  require for_low.buy == outside.buy + branch.high.totals().buy and for_low.sell == outside.sell
+  require for_high.sell == outside.sell + branch.low.totals().sell and for_high.buy == outside.buy
+
+  claim is_outside(for_low, branch.low, depth)
+  claim is_outside(for_high, branch.high, depth)
+
+  Branch { low, high, .. } = branch
+  prove every price: Price {
+    if low.first().price <= price <= low.last().price { is_outside_at(price, for_low, low, depth) }
+  } by {
+    willing_at_the_ends(high, price)
+  }
+
+  prove every price: Price {
+    if high.first().price <= price <= high.last().price {
+      is_outside_at(price, for_high, high, depth)
+    }
+  } by {
+    willing_at_the_ends(low, price)
   }
 }
 
@@ -107,46 +175,19 @@ proof fn stays_worse(depth: Depth, from: Price, next: Price, further: Price, ref
   demand_falls_and_supply_rises(depth, min(next, further), max(next, further))
 }
 
-spec fn level_beats(depth: Depth, at: Int, other: Int, reference: Price) -> Bool {
-  require 0 <= at < depth.levels.size and 0 <= other < depth.levels.size
-
-  quote_at(depth, depth.levels[at].price)
-    .beats(quote_at(depth, depth.levels[other].price), reference)
-}
-
-proof fn beats_neighbors_so_all(depth: Depth, at: Int, reference: Price) {
-  require 0 <= at < depth.levels.size
-  require at == 0 or level_beats(depth, at, at - 1, reference)
-  require at + 1 == depth.levels.size or level_beats(depth, at, at + 1, reference)
-
-  claim is_best(quote_at(depth, depth.levels[at].price), depth, reference)
-
-  levels = depth.levels
-  prove every other in 0..levels.size {
-    other == at or level_beats(depth, at, other, reference)
-  } by {
-    if other < at {
-      stays_worse(depth, levels[at].price, levels[at - 1].price, levels[other].price, reference)
-    }
-
-    if other > at {
-      stays_worse(depth, levels[at].price, levels[at + 1].price, levels[other].price, reference)
-    }
-  }
-}
-
 // A price between two levels matches no more than the level above it, which has the same demand.
 // One above them all matches no more than the highest, which has the same supply.
 pub proof fn some_level_matches_as_much(depth: Depth, price: Price) {
   spec volume = quote_at(depth, price).volume()
-  claim if depth.levels.is_empty() {
+  claim if depth.all_levels().is_empty() {
     every other: Price { quote_at(depth, other).volume() == volume }
   } else {
-    any level in depth.levels { quote_at(depth, level.price).volume() >= volume }
+    any level in depth.all_levels() { quote_at(depth, level.price).volume() >= volume }
   }
 
-  if not depth.levels.is_empty() {
-    level = depth.levels[min(depth.position(price), depth.levels.size - 1)]
+  if not depth.all_levels().is_empty() {
+    spec levels = depth.all_levels()
+    level = levels[levels.find_where(level => level.price >= price) else levels.size - 1]
     prove quote_at(depth, level.price).demand >= quote_at(depth, price).demand
   }
 }

@@ -7,12 +7,13 @@ type Lots = Int where 1 <= it <= 3
 fn quote_at(depth: Depth, price: Price) -> Quote {
   Quote {
     price,
-    demand: depth.market.buy + depth.levels.filter(l => l.price >= price).sum(l => l.totals.buy),
-    supply: depth.market.sell + depth.levels.filter(l => l.price <= price).sum(l => l.totals.sell),
+    demand: depth.market.buy + depth.levels().filter(l => l.price >= price).sum(l => l.totals.buy),
+    supply: depth.market.sell
+      + depth.levels().filter(l => l.price <= price).sum(l => l.totals.sell),
   }
 }
 
-test "from any start, the search ends at the level that beats all the others" (
+test "the search ends at the level that beats all the others" (
   placed: List<(Side, Lots, Tick?)>,
   reference: Tick,
 ) {
@@ -25,13 +26,11 @@ test "from any start, the search ends at the level that beats all the others" (
     })
   }
 
-  var expected = quote_at(depth, depth.levels.first()?.price else Price(reference))
-  for level in depth.levels {
+  var expected = quote_at(depth, depth.levels().first()?.price else Price(reference))
+  for level in depth.levels() {
     quote = quote_at(depth, level.price)
     if quote.beats(expected, Price(reference)) { expected = quote }
   }
 
-  for start in -1..=13 {
-    expect best_quote(depth, quote_at(depth, Price(start)), Price(reference)) == expected
-  }
+  expect best_quote(depth, Price(reference)) == expected
 }

@@ -1,55 +1,31 @@
 // The quantity that rests at each price level, and in market orders.
 import cost
+import ./level_tree { Level, Total, Totals, Tree, changed_totals, levels_of }
 import ./orders { Kind, Order, Price, Side, accepts }
 
 // A limit on the work of changing the levels or searching them, however many there are.
 pub const most_steps = 1000
 
-pub type Total = Int where it >= 0
-
-pub data Totals { buy: Total = 0, sell: Total = 0 }
-
-pub fn Totals.on(self, side: Side) -> Total {
-  match side {
-    :buy => @buy
-    :sell => @sell
-  }
-}
-
-inline fn Totals.change(edit self, side: Side, by_quantity: Int) {
-  match side {
-    :buy => @buy += by_quantity
-    :sell => @sell += by_quantity
-  }
-}
-
-// Nothing trades before the open, so buys and sells can rest at the same price.
-pub data Level { price: Price, totals: Totals }
-
 pub type Depth {
-  pub readonly levels: List<Level> = [],  // from the lowest price to the highest
+  internal readonly tree: Tree? = none,
   pub readonly market: Totals = Totals {},
   pub readonly overall: Totals = Totals {},
 }
-  claim every i in 0..@levels.size {
-    every j in i + 1..@levels.size { @levels[i].price < @levels[j].price }
-  }
+  claim @overall.buy == @market.buy + (@tree?.totals().buy else 0)
+  claim @overall.sell == @market.sell + (@tree?.totals().sell else 0)
 
-  claim every level in @levels { level.totals.buy > 0 or level.totals.sell > 0 }
-  claim @overall.buy == @market.buy + @levels.sum(level => level.totals.buy)
-  claim @overall.sell == @market.sell + @levels.sum(level => level.totals.sell)
+// What `levels` returns.
+pub spec fn Depth.all_levels(self) -> [Level] { levels_of(@tree) }
 
 // What `quantity` returns, written as a sum so that a proof can follow it through a change.
 pub spec fn Depth.recorded(self, side: Side, kind: Kind) -> Int {
   :limit(price) = kind else return @market.on(side)
-  @levels.sum(level => if level.price == price { level.totals.on(side) } else { 0 })
+  level_tree.recorded(@all_levels(), side, price)
 }
 
 // The quantity on one side that's willing to trade at a price.
 pub spec fn Depth.willing(self, side: Side, price: Price) -> Int {
-  @market.on(side) + @levels.sum(level => {
-    if accepts(side, :limit(level.price), price) { level.totals.on(side) } else { 0 }
-  })
+  @market.on(side) + level_tree.willing(@all_levels(), side, price)
 }
 
 // Whether the order's own side and level changed by `change`, and no other did.
@@ -74,12 +50,16 @@ spec fn is_willing_changed_by(before: Depth, after: Depth, order: Order, change:
 
 pub fn Depth.new() -> Depth { Depth {} }
 
-// Returns the index of the first level at or above `price`, or the number of levels if none is.
-pub fn Depth.position(self, price: Price) -> Size {
-  claim result <= @levels.size
-  claim every i, level in @levels { (i < result) == (level.price < price) }
+// Returns a list of the levels, from the lowest price to the highest.
+pub fn Depth.levels(self) -> List<Level> {
+  claim result == @all_levels()
+  claim every i in 0..result.size {
+    every j in i + 1..result.size { result[i].price < result[j].price }
+  }
 
-  @levels.partition_point(level => level.price < price)
+  var levels = List<Level>()
+  if @tree is some(tree) { tree.append_to(edit levels) }
+  levels
 }
 
 // Returns the quantity that's recorded for one side, at one price or in market orders.
@@ -87,11 +67,7 @@ pub fn Depth.quantity(self, side: Side, kind: Kind) -> Total {
   claim result == @recorded(side, kind)
 
   :limit(price) = kind else return @market.on(side)
-  if @levels.get(@position(price)) is some(level) and level.price == price {
-    level.totals.on(side)
-  } else {
-    0
-  }
+  @tree?.quantity(side, price) else 0
 }
 
 // Whether the order's side would still add up to an Int. Every other sum is a part of that one.
@@ -105,16 +81,7 @@ pub fn Depth.add(edit self, order: Order) {
   claim is_willing_changed_by(old self, self, order, order.quantity)
   claim cost.steps() <= most_steps
 
-  match order.kind {
-    :market => @market.change(order.side, order.quantity)
-    :limit(price) => {
-      at = @position(price)
-      if @levels.get(at)?.price != price { @levels.insert(at, Level { price, totals: Totals {} }) }
-      @levels[at].totals.change(order.side, order.quantity)
-    }
-  }
-
-  @overall.change(order.side, order.quantity)
+  @change(order, order.quantity)
 }
 
 pub fn Depth.remove(edit self, order: Order) {
@@ -123,14 +90,20 @@ pub fn Depth.remove(edit self, order: Order) {
   claim is_willing_changed_by(old self, self, order, -order.quantity)
   claim cost.steps() <= most_steps
 
+  @change(order, -order.quantity)
+}
+
+fn Depth.change(edit self, order: Order, change: Int) {
+  proved require change != 0 and @recorded(order.side, order.kind) + change >= 0
+  proved require @overall.on(order.side) + change <= Int.max_value()
+
   match order.kind {
-    :market => @market.change(order.side, -order.quantity)
-    :limit(price) => {
-      at = @position(price)
-      @levels[at].totals.change(order.side, -order.quantity)
-      if @levels[at].totals == Totals {} { @levels.remove(at) }
+    :market => @market = changed_totals(@market, order.side, change)
+    :limit(price) => @tree = match take @tree.take() {
+      some(tree) => level_tree.changed(tree, price, order.side, change)
+      none => level_tree.leaf(price, order.side, change)
     }
   }
 
-  @overall.change(order.side, -order.quantity)
+  @overall = changed_totals(@overall, order.side, change)
 }

@@ -81,10 +81,10 @@ fn cancel(edit book: Book, edit model: Model, ids: [OrderId], choice: u8) {
 
 fn expect_same(book: Book, model: Model) {
   expect book.indicative() == model.indicative()
-  expect book.depth.levels.map(level => level.price) == model.prices()
+  expect book.depth.levels().map(level => level.price) == model.prices()
   for side in Side.all {
     expect book.depth.market.on(side) == model.total(side, kind => kind is :market)
-    for level in book.depth.levels {
+    for level in book.depth.levels() {
       expect level.totals.on(side) == model.total(side, kind => kind == :limit(level.price))
     }
   }

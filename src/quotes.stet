@@ -1,6 +1,6 @@
 // What would match at a price, and which of two prices is the better one to open at.
-import ./depth { Total }
-import ./orders { Order, Price, Side, accepts }
+import ./level_tree { Total }
+import ./orders { Price, Side }
 
 pub data Quote {
   price: Price,
@@ -17,15 +17,6 @@ pub fn Quote.imbalance(self) -> Total { max(@demand, @supply) - @volume() }
 // The side that's left over, if there is one.
 pub fn Quote.pressure(self) -> Side? {
   if @demand > @supply { :buy } else if @supply > @demand { :sell } else { none }
-}
-
-// Returns the quote at the same price, after an order has come or, if `change` is negative, gone.
-pub inline fn Quote.changed_by(self, order: Order, change: Int) -> Quote {
-  if not accepts(order.side, order.kind, @price) { return self }
-  match order.side {
-    :buy => Quote { ..self, demand: @demand + change }
-    :sell => Quote { ..self, supply: @supply + change }
-  }
 }
 
 // Whether this is a better price to open at than `other`. The first rule that tells them apart
