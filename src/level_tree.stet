@@ -277,7 +277,6 @@ proof fn is_shallow(low: Tree, high: Tree) {
   claim low.height() < 128 and high.height() < 128
 
   tall_is_heavy(low)
-  tall_is_heavy(high)
 }
 
 proof fn tall_is_heavy(tree: Tree) {
