@@ -1,10 +1,11 @@
 # Notes
 
 ## Open questions about the spec
-- **May the book open between its prices?** The spec compares the published price with "any other price in the book", so only the limits of resting orders are considered. A buy at 102 and a sell at 98 open at one of those, even if the reference is 100. Some exchanges would open at 100.
+- **May the book open between its prices?** The spec compares the published price with "any other price in the book", so only the limits of resting orders are considered. A buy at 102 and a sell at 98 open at one of those, even if the reference is 100. Some exchanges would open at 100. It also lets one stray order set the price: if a million market buys and sells match at a reference of 100, a buy of 1 at 0.01 moves them all to 0.01.
 - **What if the book has only market orders?** It then has no prices, so they match at the reference price.
 - **What is market pressure when tied prices disagree?** Some may leave buyers over, and others sellers. The highest of the first kind and the lowest of the second stay in, and the reference decides between those two. Taking the nearest of them all could leave an order unfilled that offered a better price than the opening one.
 - **What if two prices are equally near the reference?** The higher one is published.
+- **Should a last line with no line ending be refused?** It's accepted, since files that are written by hand often end so. But a file or a feed that's cut short inside a price or a name then gives a wrong last price with no warning, as when `sell b 5 10.05` is cut to `sell b 5 1`.
 
 ## Rules that must always hold
 1. Each level's recorded quantity equals the sum of the resting orders at that level.
@@ -15,6 +16,8 @@
 6. Nobody whose limit is better than the published price would be left unfilled.
 7. In an order file, `cancel NAME` takes away the order of that name and no other.
 8. When orders arrive on a pipe, each price is printed before the command waits for the next line.
+9. Every change in an order file gets a price or a refusal, unless the replay has stopped and said where.
+10. The work that a change does on the levels has a fixed limit, however many there are.
 
 ## Other rules
 - Prices may be zero or negative, as they are in some markets.
