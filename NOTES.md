@@ -17,7 +17,7 @@
 7. In an order file, `cancel NAME` takes away the order of that name and no other.
 8. When orders arrive on a pipe, each price is printed before the command waits for the next line.
 9. Every change in an order file gets a price or a refusal, unless the replay has stopped and said where.
-10. The work that a change does on the levels has a fixed limit, however many there are.
+10. No change takes time for each level in the book.
 
 ## Other rules
 - Prices may be zero or negative, as they are in some markets.

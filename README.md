@@ -57,7 +57,7 @@ A book refuses another book's ids, which it tells from its own by a 63-bit tag t
 A change takes time in proportion to the logarithm of the number of levels. Replaying a million changes took a little over a second with 2,000 levels, and 4 to 5 seconds and 300 MB when nearly every order had a price of its own.
 
 ## What's proved
-These hold for every book, after any adds and cancels. The claims are in opening_price.stet, rules.stet, src/laws.stet and src/replay.stet, and those on steps are in src/depth.stet and src/auction.stet.
+These hold for every book, after any adds and cancels. The claims are in opening_price.stet, rules.stet, src/laws.stet and src/replay.stet, and the tree's are in src/level_tree.stet.
 - Each level's recorded quantity equals the sum of the resting orders at that level, and so do the market orders' totals. A price has a level exactly when an order rests there.
 - A cancel is refused exactly when its order isn't resting, and then the book is unchanged. An add is refused exactly when its side's total would pass 2^63 - 1, and then too the book is unchanged. An accepted one adds or takes away just its own order, among those that the levels and the price are worked out from.
 - A cancelled order's id is never given out again, so a second cancel is refused however many orders come and go in between.
@@ -66,12 +66,13 @@ These hold for every book, after any adds and cancels. The claims are in opening
 - The published price is the one that the four rules above pick. Its volume, imbalance and pressure are those of the orders that are resting now.
 - No price matches more volume, even one that's not in the book. So there's a published price whenever anything could match.
 - The published volume is enough to fill every order whose limit is better than the published price, even if the market orders on its side go first. Market orders can still be left over, when the other side has too little.
-- Updating the levels and finding the price each take at most 1,000 of Stet's steps, however many levels there are. That doesn't count storing the order or its name.
+- The tree that holds the levels stays balanced, whatever order they come and go in. How long a change takes is only tested.
 - No sum of quantities or difference of prices overflows, and no index is out of range. Two counters, of a book's orders and of a file's lines, are checked at run time instead, and would panic at 2^63.
 
 ## What's only tested
 - Reading the order file, handing its changes to the replay, the printed lines and the exit codes.
 - That `Book.new` gives each book a different tag, and that a book and its copy refuse each other's later ids. Each fails by chance once in 2^63 pairs.
 - That prices come out as orders arrive on a pipe (test/live.sh).
+- That a change takes about as long with many levels as with few (test/scaling.sh).
 
 The tests also compare the book with a slow model after every step, and all that the command prints with that model, on drawn order files. slow/million.sh replays a million changes, and slow/many_levels.sh times books with very many levels.

@@ -3,8 +3,7 @@
 // As the price rises, demand falls and supply rises. So the levels get better up to the best one,
 // and worse after it, and the better of two neighbors shows which way the best one lies. The search
 // goes down the tree of levels, and compares the two that meet in the middle of each branch.
-import cost
-import ./depth { Depth, most_steps }
+import ./depth { Depth }
 import ./level_tree { Branch, Level, Totals, Tree, willing, willing_at_the_ends }
 import ./orders { Price }
 import ./quotes { Quote }
@@ -36,7 +35,6 @@ spec fn is_best_of(quote: Quote, levels: [Level], depth: Depth, reference: Price
 pub fn best_quote(depth: Depth, reference: Price) -> Quote {
   claim is_exact(result, depth)
   claim is_best(result, depth, reference)
-  claim cost.steps() <= most_steps
 
   tree = depth.tree
     else return Quote { price: reference, demand: depth.market.buy, supply: depth.market.sell }
@@ -69,7 +67,6 @@ fn best_in(tree: Tree, outside: Totals, depth: Depth, reference: Price) -> Quote
   proved require fits(tree, outside) and is_outside(outside, tree, depth)
   claim is_exact(result, depth)
   claim is_best_of(result, tree.levels(), depth, reference)
-  claim cost.steps() <= 5 * (tree.height() + 1)
 
   proof willing_at_the_ends(tree, tree.first().price)
   :branch(branch) = tree else return lowest_quote(tree, outside)

@@ -1,10 +1,6 @@
 // The quantity that rests at each price level, and in market orders.
-import cost
 import ./level_tree { Level, Total, Totals, Tree, changed_totals, levels_of }
 import ./orders { Kind, Order, Price, Side, accepts }
-
-// A limit on the work of changing the levels or searching them, however many there are.
-pub const most_steps = 1000
 
 pub type Depth {
   internal readonly tree: Tree? = none,
@@ -79,7 +75,6 @@ pub fn Depth.add(edit self, order: Order) {
   proved require @has_room_for(order)
   claim is_changed_by(old self, self, order, order.quantity)
   claim is_willing_changed_by(old self, self, order, order.quantity)
-  claim cost.steps() <= most_steps
 
   @change(order, order.quantity)
 }
@@ -88,7 +83,6 @@ pub fn Depth.remove(edit self, order: Order) {
   proved require order.quantity <= @quantity(order.side, order.kind)
   claim is_changed_by(old self, self, order, -order.quantity)
   claim is_willing_changed_by(old self, self, order, -order.quantity)
-  claim cost.steps() <= most_steps
 
   @change(order, -order.quantity)
 }

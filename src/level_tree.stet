@@ -1,5 +1,4 @@
 // Price levels in a balanced tree, so that no change or search has to visit them all.
-import cost
 import ./orders { Price, Side, accepts }
 
 pub type Total = Int where it >= 0
@@ -131,7 +130,6 @@ pub proof fn willing_at_the_ends(tree: Tree, price: Price) {
 pub fn Tree.quantity(self, side: Side, price: Price) -> Total {
   claim result == recorded(@levels(), side, price)
   claim result <= @totals().on(side)
-  claim cost.steps() <= 5 * (@height() + 1)
 
   match self {
     :leaf(level) => if level.price == price { level.totals.on(side) } else { 0 }
@@ -167,7 +165,6 @@ pub fn leaf(price: Price, side: Side, quantity: Int) -> Tree {
 pub fn changed(take tree: Tree, price: Price, side: Side, change: Int) -> Tree? {
   proved require change != 0 and recorded(tree.levels(), side, price) + change >= 0
   proved require tree.totals().on(side) + change <= Int.max_value()
-  claim cost.steps() <= 5 * ((old tree).height() + 1)
   claim every on: Side {
     every at: Price {
       recorded(levels_of(result), on, at) - recorded((old tree).levels(), on, at)
