@@ -33,7 +33,7 @@ Each change prints its line number, what's published, and the side that would be
     6: price 10.05 volume 450 imbalance 100 sell
     7: price 10 volume 150 imbalance 150 sell
 
-A name is any word, and a quantity is a whole number from 1. A price has up to 8 decimal places, and is within about 92 billion of zero. Blank lines and lines that begin with `#` are skipped. Lines end with LF or CR LF, and one with a CR inside it can't be read.
+A name is any word, and a quantity is a whole number from 1. A price has up to 8 decimal places, and is within about 92 billion of zero. Blank lines and lines that begin with `#` are skipped. Lines end with LF or CR LF, and one with a CR inside it can't be read. A last line with no ending is taken as it stands, since the input can't show that it was cut short. So a feed that stops partway through `sell b 5 10.05` may leave a sell at 1.
 
 A refused change is reported on standard error, the replay goes on, and the exit code is 1. A line that can't be read stops the replay with 2, as does a wrong option or a missing file.
 

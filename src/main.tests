@@ -44,6 +44,13 @@ test "the reference can be a fraction or negative" with scenarios {
   })
 }
 
+test "a last line with no ending is taken as it stands" with scenarios {
+  with_tool(() => {
+    expect run_command("-r 10", input: "buy a 3 10\nsell b 5 1")
+      == CommandResult { stdout: "1: no price\n2: price 1 volume 3 imbalance 2 sell\n" }
+  })
+}
+
 test "a refused change is reported, publishes nothing, and the replay goes on" with scenarios {
   input = """
     buy a 5 10
