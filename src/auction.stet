@@ -36,10 +36,16 @@ pub fn best_quote(depth: Depth, reference: Price) -> Quote {
   claim is_exact(result, depth)
   claim is_best(result, depth, reference)
 
-  tree = depth.tree
-    else return Quote { price: reference, demand: depth.market.buy, supply: depth.market.sell }
-
+  tree = depth.tree else return find_quote(depth, reference)
   best_in(tree, depth.market, depth, reference)
+}
+
+// Returns the quote at any price, by going down the tree once.
+fn find_quote(depth: Depth, price: Price) -> Quote {
+  claim result.price == price and is_exact(result, depth)
+
+  limits = depth.tree?.willing_at(price) else Totals {}
+  Quote { price, demand: depth.market.buy + limits.buy, supply: depth.market.sell + limits.sell }
 }
 
 // Whether each side of the tree still adds up to an Int with `outside`.

@@ -13,10 +13,7 @@ fn quote_at(depth: Depth, price: Price) -> Quote {
   }
 }
 
-test "the search ends at the level that beats all the others" (
-  placed: List<(Side, Lots, Tick?)>,
-  reference: Tick,
-) {
+fn depth_of(placed: [(Side, Lots, Tick?)]) -> Depth {
   var depth = Depth.new()
   for (side, quantity, tick) in placed {
     depth.add(Order {
@@ -26,6 +23,24 @@ test "the search ends at the level that beats all the others" (
     })
   }
 
+  depth
+}
+
+test "a quote is found at any price: on a level, between two or beyond them all" (
+  placed: List<(Side, Lots, Tick?)>,
+) {
+  depth = depth_of(placed)
+  for halves in -1..=25 {
+    price = Price(halves).div(2, :down)
+    expect find_quote(depth, price) == quote_at(depth, price)
+  }
+}
+
+test "the search ends at the level that beats all the others" (
+  placed: List<(Side, Lots, Tick?)>,
+  reference: Tick,
+) {
+  depth = depth_of(placed)
   var expected = quote_at(depth, depth.levels().first()?.price else Price(reference))
   for level in depth.levels() {
     quote = quote_at(depth, level.price)

@@ -141,6 +141,27 @@ pub fn Tree.quantity(self, side: Side, price: Price) -> Total {
   }
 }
 
+// Returns the quantity on each side that's willing to trade at a price, which needn't have a level.
+pub fn Tree.willing_at(self, price: Price) -> Totals {
+  claim result.buy == willing(@levels(), :buy, price)
+  claim result.sell == willing(@levels(), :sell, price)
+  claim result.buy <= @totals().buy and result.sell <= @totals().sell
+
+  match self {
+    :leaf(level) => Totals {
+      buy: if price <= level.price { level.totals.buy } else { 0 },
+      sell: if price >= level.price { level.totals.sell } else { 0 },
+    }
+    :branch(Branch { low, high, .. }) => if price < high.first().price {
+      proof willing_at_the_ends(high, price)
+      changed_totals(low.willing_at(price), :buy, high.totals().buy)
+    } else {
+      proof willing_at_the_ends(low, price)
+      changed_totals(high.willing_at(price), :sell, low.totals().sell)
+    }
+  }
+}
+
 pub fn Tree.append_to(self, edit list: List<Level>) {
   claim list == old list + @levels()
 
