@@ -2,13 +2,15 @@
 
 A library that keeps an exchange's pre-open orders and the depth at each price level. After each change it republishes the price at which the book would open, and the volume that would match there. A small command replays an order file through it.
 
-Of the limit prices in the book, it picks:
+Of the reference price and the limit prices in the book, it picks:
 1. the one that matches the most volume,
 2. then the one with the smallest imbalance,
 3. then the higher of two that both leave buyers over, or the lower of two that both leave sellers over,
 4. then the one nearest the reference price, and the higher of two that are equally near.
 
-A book of market orders alone matches at the reference. If nothing would match, there's no price.
+The reference competes wherever it lies, and has no other advantage. It doesn't become a level, and no other price between the levels is considered. So a book of market orders alone matches at the reference. If nothing would match, there's no price.
+
+Volume comes first, so a far-off order that adds any still sets the price. If 1,000 are bought and 1,100 sold at market, with a reference of 100, a buy of 1 at 0.01 opens them all at 0.01.
 
 ## The command
     stet build
@@ -63,7 +65,8 @@ These hold for every book, after any adds and cancels. The claims are in opening
 - A cancelled order's id is never given out again, so a second cancel is refused however many orders come and go in between.
 - An id from a book with another tag is refused, and changes nothing. The rest depends on random numbers, and is only tested, as listed below.
 - In a replay, `cancel NAME` is accepted exactly when an order of that name is resting, and takes away that order and no other. A cancelled name never has an order again. An add is accepted exactly when its name is new and its side has room.
-- The published price is the one that the four rules above pick. Its volume, imbalance and pressure are those of the orders that are resting now.
+- The published price is the reference or a resting order's limit, and it beats every other of those prices by the four rules above. Its volume, imbalance and pressure are those of the orders that are resting now.
+- The price only leaves the reference to match more, to leave less over, or to follow the side that would be left over at the reference.
 - No price matches more volume, even one that's not in the book. So there's a published price whenever anything could match.
 - The published volume is enough to fill every order whose limit is better than the published price, even if the market orders on its side go first. Market orders can still be left over, when the other side has too little.
 - The tree that holds the levels stays balanced, whatever order they come and go in. How long a change takes is only tested.

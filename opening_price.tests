@@ -102,17 +102,26 @@ test "there's no price until something would match" {
   expect published([limit(:buy, 5, 9), limit(:sell, 5, 11)], 10) is none
 }
 
-test "market orders match at the reference only if the book has no price of its own" {
+test "market orders alone match at the reference" {
   expect published([market(:buy, 5), market(:sell, 3)], 10)
     == Quote { price: 10, demand: 5, supply: 3 }
-  expect published([market(:buy, 5), market(:sell, 3), limit(:buy, 1, 7)], 10)
-    == Quote { price: 7, demand: 6, supply: 3 }
 }
 
-test "the price is one of the book's, even if the reference is between them" {
-  orders = [limit(:buy, 5, 102), limit(:sell, 5, 98)]
-  expect published(orders, 99)?.price == 98
-  expect published(orders, 100)?.price == 102
+test "a far-off order sets the price only if it adds volume" {
+  stray = limit(:buy, 1, 7)
+  expect published([market(:buy, 5), market(:sell, 3), stray], 10)
+    == Quote { price: 10, demand: 5, supply: 3 }
+  expect published([market(:buy, 3), market(:sell, 5), stray], 10)
+    == Quote { price: 7, demand: 4, supply: 5 }
+}
+
+test "the book can open at a reference between its levels, which doesn't become one" {
+  reference: Price = each(98.00000001, 99, 100)
+  var book = Book.new(reference)
+  _ = book.add(limit(:buy, 10, 102))
+  _ = book.add(limit(:sell, 10, 98))
+  expect book.indicative() == Quote { price: reference, demand: 10, supply: 10 }
+  expect book.depth.levels().map(level => level.price) == [98, 102]
 }
 
 test "with pressure from both sides, the price leaves no better order unfilled" {

@@ -48,6 +48,11 @@ pub spec fn is_in_book(orders: [Order], price: Price) -> Bool {
   any order in orders { order.kind == :limit(price) }
 }
 
+// Whether the book may open at this price.
+pub spec fn is_candidate(book: Book, price: Price) -> Bool {
+  price == book.reference or is_in_book(book.orders(), price)
+}
+
 pub proof fn levels_are_the_resting_orders(book: Book, side: Side, price: Price) {
   spec orders = book.orders()
   claim book.depth.market.on(side) == resting(orders, side, :market)
@@ -79,22 +84,15 @@ pub proof fn published_figures_are_current(book: Book) {
   }
 }
 
-pub proof fn published_price_is_in_the_book(book: Book) {
-  spec orders = book.orders()
-  claim if book.indicative() is some(quote) {
-    if orders.all(order => order.kind is :market) {
-      quote.price == book.reference
-    } else {
-      is_in_book(orders, quote.price)
-    }
-  }
+pub proof fn published_price_is_a_candidate(book: Book) {
+  claim if book.indicative() is some(quote) { is_candidate(book, quote.price) }
 
   levels_are_the_resting_orders(book, :buy, book.best.price)
 }
 
 // The rules for choosing, each of which applies only if those above it end in a tie.
 pub proof fn published_price_wins(book: Book, other: Price) {
-  require is_in_book(book.orders(), other)
+  require is_candidate(book, other)
 
   spec orders = book.orders()
   claim if book.indicative() is some(quote) {
@@ -127,6 +125,19 @@ pub proof fn no_price_matches_more(book: Book, other: Price) {
   claim volume_at(book.orders(), other) <= (book.indicative()?.volume() else 0)
 
   auction.some_level_matches_as_much(book.depth, other)
+}
+
+// No stray order takes the price away from the reference for nothing. Opening elsewhere matches
+// more, or leaves less over, or follows the side that's left over at the reference.
+pub proof fn leaves_the_reference_for_a_reason(book: Book) {
+  spec orders = book.orders()
+  spec surplus = surplus_at(orders, book.reference)
+  claim if book.indicative() is some(quote) and quote.price != book.reference {
+    quote.volume() > volume_at(orders, book.reference)
+      or quote.imbalance() < surplus.abs()
+      or (surplus > 0 and quote.price > book.reference)
+      or (surplus < 0 and quote.price < book.reference)
+  }
 }
 
 // An order whose limit is better than the published price would be filled in full, along with all

@@ -3,6 +3,7 @@
 // As the price rises, demand falls and supply rises. So the levels get better up to the best one,
 // and worse after it, and the better of two neighbors shows which way the best one lies. The search
 // goes down the tree of levels, and compares the two that meet in the middle of each branch.
+// The reference is a candidate too, and only has to be compared with the best level.
 import ./depth { Depth }
 import ./level_tree { Branch, Level, Totals, Tree, willing, willing_at_the_ends }
 import ./orders { Price }
@@ -19,25 +20,36 @@ pub spec fn quote_at(depth: Depth, price: Price) -> Quote {
   Quote { price, demand: depth.willing(:buy, price), supply: depth.willing(:sell, price) }
 }
 
-// Whether the quote is at the level that beats all the others, or at the reference if there's none.
+// Whether the quote is at the reference or a level, and beats all the others of those prices.
 pub spec fn is_best(quote: Quote, depth: Depth, reference: Price) -> Bool {
-  if depth.all_levels().is_empty() { return quote.price == reference }
+  if quote.price == reference {
+    return beats_all(quote, depth.all_levels(), depth, reference)
+  }
+
   is_best_of(quote, depth.all_levels(), depth, reference)
+    and quote.beats(quote_at(depth, reference), reference)
 }
 
 spec fn is_best_of(quote: Quote, levels: [Level], depth: Depth, reference: Price) -> Bool {
-  (any level in levels { level.price == quote.price }) and every level in levels {
+  (any level in levels { level.price == quote.price })
+    and beats_all(quote, levels, depth, reference)
+}
+
+spec fn beats_all(quote: Quote, levels: [Level], depth: Depth, reference: Price) -> Bool {
+  every level in levels {
     level.price == quote.price or quote.beats(quote_at(depth, level.price), reference)
   }
 }
 
-// Returns the quote of the best level, or the one at the reference if there are no levels.
+// Returns the quote of the best level, or the one at the reference if that's better.
 pub fn best_quote(depth: Depth, reference: Price) -> Quote {
   claim is_exact(result, depth)
   claim is_best(result, depth, reference)
 
-  tree = depth.tree else return find_quote(depth, reference)
-  best_in(tree, depth.market, depth, reference)
+  at_reference = find_quote(depth, reference)
+  tree = depth.tree else return at_reference
+  best_level = best_in(tree, depth.market, depth, reference)
+  if at_reference.beats(best_level, reference) { at_reference } else { best_level }
 }
 
 // Returns the quote at any price, by going down the tree once.

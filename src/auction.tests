@@ -36,12 +36,12 @@ test "a quote is found at any price: on a level, between two or beyond them all"
   }
 }
 
-test "the search ends at the level that beats all the others" (
+test "the search ends at the price that beats all the others, of the levels and the reference" (
   placed: List<(Side, Lots, Tick?)>,
   reference: Tick,
 ) {
   depth = depth_of(placed)
-  var expected = quote_at(depth, depth.levels().first()?.price else Price(reference))
+  var expected = quote_at(depth, Price(reference))
   for level in depth.levels() {
     quote = quote_at(depth, level.price)
     if quote.beats(expected, Price(reference)) { expected = quote }

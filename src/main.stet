@@ -17,7 +17,7 @@ import ./replay { NameTaken, Replay }
 // "buy NAME QUANTITY PRICE", "sell NAME QUANTITY PRICE" or "cancel NAME". A PRICE may be "market".
 data Options {
   file: cli.FileOrDash?,  // the order file, or else standard input
-  reference: Price,       // the price that breaks the last tie, such as the previous close
+  reference: Price,       // a candidate price, such as the previous close, which breaks ties
 }
 
 Options is cli.Cli { file as "FILE", reference as "-r --reference PRICE" }

@@ -23,7 +23,8 @@ fn Model.prices(self) -> List<Price> {
 
 // Strikes out prices one rule at a time.
 pub fn Model.indicative(self) -> Quote? {
-  prices: List<Price> = if @prices().is_empty() { [@reference] } else { @prices() }
+  var prices = @prices()
+  prices.push_unique(@reference)
   var left = prices.map(price => Quote {
     price,
     demand: @total(:buy, kind => kind is :market or (kind is :limit(p) and p >= price)),
