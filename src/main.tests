@@ -160,6 +160,24 @@ test "a missing file or a wrong option exits with 2" with scenarios {
   })
 }
 
+test "a reference that's too far from 0 is refused with the range" with scenarios {
+  with_tool(() => {
+    run = run_command(each("--reference 100000000000", "--reference=-100000000000"), input: sample)
+    expect run.exit_code == 2
+      and run.stdout == ""
+      and run.stderr.contains("within 92233720368 of 0")
+  })
+}
+
+test "the reference can be at either end of the range" with scenarios {
+  reference = each("92233720368.54775807", "-92233720368.54775808")
+  expect_answer(
+    reference,
+    "buy a 1 market, sell b 1 market",
+    "price {reference} volume 1 imbalance 0",
+  )
+}
+
 test "damaged input is replayed or reported, and never panics" (position: u16, new_byte: u8?)
     with scenarios {
   var input = copy sample.bytes
