@@ -178,6 +178,31 @@ test "the reference can be at either end of the range" with scenarios {
   )
 }
 
+type Places = Int where 0 <= it <= 12
+
+test "wherever a price is given, it's accepted or the message names each limit that it breaks" (
+  digits: Int,
+  places: Places,
+) with scenarios {
+  price = "{digits}e-{places}"
+  units = i128(digits) * 100_000_000
+  scale = i128(10.pow(places))
+  is_too_fine = units % scale != 0
+  is_too_far = not (Int.min_value() <= units / scale <= Int.max_value())
+  (command, input) = each(("-r {price}", "buy a 1 10"), ("-r 10", "buy a 1 {price}"))
+  with_tool(() => {
+    run = run_command(command, input: input)
+    if is_too_fine or is_too_far {
+      expect run.exit_code == 2 and run.stdout == ""
+    } else {
+      expect run == CommandResult { stdout: "1: no price\n" }
+    }
+
+    if is_too_fine { expect run.stderr.contains("at most 8 decimal places") }
+    if is_too_far { expect run.stderr.contains("within 92233720368 of 0") }
+  })
+}
+
 test "damaged input is replayed or reported, and never panics" (position: u16, new_byte: u8?)
     with scenarios {
   var input = copy sample.bytes
