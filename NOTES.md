@@ -22,5 +22,6 @@ None.
 - Every accepted change prints a line, even if the price is the same as before. A refused one prints no price.
 - The reference price is fixed when the book is made.
 - Names are compared exactly, so `a` and `A` are different orders.
-- A price may have a sign, an exponent or spare zeros, as in `+5`, `1e3` and `1.000000000`. One that would have to be rounded is refused.
+- A price may have a sign, an exponent of up to three digits or spare zeros, as in `+5`, `1e3` and `1.000000000`. One that would have to be rounded is refused.
+- `--reference` takes the same numbers as an order's price. The message that refuses either gives both the decimal places and the range.
 - If its output can't be written, the command exits with 101, or quietly with 141 if the reader has gone.

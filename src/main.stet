@@ -17,17 +17,30 @@ import ./replay { NameTaken, Replay }
 // "buy NAME QUANTITY PRICE", "sell NAME QUANTITY PRICE" or "cancel NAME". A PRICE may be "market".
 data Options {
   file: cli.FileOrDash?,  // the order file, or else standard input
-  reference: Price,       // a candidate price, such as the previous close, which breaks ties
+  reference: Reference,   // a candidate price, such as the previous close, which breaks ties
 }
 
 Options is cli.Cli { file as "FILE", reference as "-r --reference PRICE" }
+
+// This isn't a plain Price, because cli's message for one leaves out the range.
+data Reference { price: Price }
+
+Reference is Shown {
+  fn text(self) -> Text { @price.text() }
+}
+
+Reference is FromText {
+  misfit = "has to be {order_file.price_form}"
+
+  fn read(text: Str) -> Reference? { Reference { price: try Price.read(text) } }
+}
 
 const exit_refused: u8 = 1
 const exit_bad_input: u8 = 2
 
 fn main() -> u8 {
   options = cli.read<Options>("opening-price") catch e { return cli.report(e) }
-  var auction = Replay.new(options.reference), line_number = 0, exit_code: u8 = 0
+  var auction = Replay.new(options.reference.price), line_number = 0, exit_code: u8 = 0
   for_each_line(options.file, line => {
     line_number += 1
     change = order_file.parse_line(line) else return

@@ -4,12 +4,15 @@ import ./orders { Kind, Order, Price, Quantity, Side }
 // The file chooses a name for each order, which is any word.
 pub type Change = add(name: Text, order: Order) | cancel(name: Text)
 
+// What `Price.read` accepts, for any message that refuses a price.
+pub const price_form = "a number with at most 8 decimal places and within 92233720368 of 0"
+
 pub table Mistake | message: Str {
   not_utf8        | "the line isn't UTF-8"
   bad_ending      | "lines have to end with LF or CR LF, and not with CR alone"
   bad_form        | "expected buy or sell with a name, a quantity and a price, or cancel with a name"
   bad_quantity    | "the quantity has to be a whole number from 1 to 9223372036854775807"
-  bad_price       | "the price has to be the word market, or a number with at most 8 decimal places and within 92233720368 of 0"
+  bad_price       | "the price has to be the word market, or {price_form}"
 }
 
 // Returns none for a blank line or a comment.
