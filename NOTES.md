@@ -5,22 +5,26 @@ None.
 
 ## Rules that must always hold
 1. Each level's recorded quantity equals the sum of the resting orders at that level, and a price has a level only while an order rests at it. Being the reference doesn't make it one.
-2. Cancelling an unknown order, or one already cancelled, is refused and leaves the book unchanged, however many orders have come and gone since. Another book's order counts as unknown, and so does one that was added to a copy of this book, or to its original, after the copy was made.
+2. Cancelling an unknown order, or one already cancelled, filled or expired, is refused and leaves the book unchanged, however many orders have come and gone since. Another book's order counts as unknown, and so does one that was added to a copy of this book, or to its original, after the copy was made.
 3. The published price is the reference or a resting order's limit, and it beats every other of those prices: by the most volume, then the smallest imbalance, then the side under market pressure, then nearness to the reference. The reference has no other advantage.
 4. No price at all would match more than the published one.
 5. What's published is never stale: its volume is what the resting orders would match at its price, and there's a price whenever anything could match.
 6. Nobody whose limit is better than the published price would be left unfilled.
 7. In an order file, `cancel NAME` takes away the order of that name and no other.
-8. When orders arrive on a pipe, each price is printed before the command waits for the next line.
+8. When orders arrive on a pipe, all that a line prints is printed before the command waits for the next one.
 9. Every change in an order file gets a price or a refusal, unless the replay has stopped and said where.
-10. No change takes time for each level in the book.
+10. No add or cancel takes time for each level in the book, nor for each order at its level. An open or a listing may take time for each resting order, but not for those that have gone.
+11. At an open, the quantity bought and the quantity sold each equal the volume published just before, and no order trades at a price worse than its limit.
+12. No share trades while one ahead of it on its side is left unfilled: one at market, at a better limit, or entered earlier on the same terms.
+13. An open loses and invents nothing. Each order's quantity before it equals what traded, plus what expired, plus what still rests.
+14. After an open, no market order rests, and nothing that's left could match.
 
 ## Other rules
 - When tied prices have pressure from both sides, the highest that leaves buyers over and the lowest that leaves sellers over stay in, and nearness to the reference decides between those two.
 - Prices may be zero or negative, as they are in some markets.
-- An order file can use a name only once, even if its order was cancelled, so that a repeated cancel can't take away a newer order. An order that was refused doesn't use up its name.
+- An order file can use a name only once, even if its order was cancelled, filled or expired, so that a repeated cancel can't take away a newer order. An order that was refused doesn't use up its name.
 - Every accepted change prints a line, even if the price is the same as before. A refused one prints no price.
-- The reference price is fixed when the book is made.
+- The reference price is given when the book is made. Only an open that trades moves it, to the opening price.
 - Names are compared exactly, so `a` and `A` are different orders.
 - A price may have a sign, an exponent of up to three digits or spare zeros, as in `+5`, `1e3` and `1.000000000`. One that would have to be rounded is refused.
 - `--reference` takes the same numbers as an order's price. The message that refuses either gives both the decimal places and the range.
