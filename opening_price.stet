@@ -2,7 +2,7 @@
 // Orders rest in it until they're cancelled, and none of them trade.
 pub module
 
-part rules
+part ranking, rules
 
 must be proved
 must only panic explicitly
@@ -30,7 +30,7 @@ pub type Total = level_tree.Total
 // copy that's made of that book while the order rests.
 pub data OrderId {
   book_tag: Int,
-  serial: Int,      // needed because IdMap's claims don't say that a removed id stays unused
+  serial: Int,      // counts the book's orders as they arrive, so it's never used twice
   nonce: Int,       // drawn at random, since a book and its copy count the same serials
   slot: Id<Entry>,  // finds the order quickly
 }

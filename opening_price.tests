@@ -136,3 +136,34 @@ test "the largest quantities match" {
   expect published([limit(:buy, most - 1, 11), market(:buy, 1), limit(:sell, most, 11)], 10)
     == Quote { price: 11, demand: most, supply: most }
 }
+
+test "market orders rank first, then better limits, then earlier arrivals, whatever their size" {
+  (side, better, worse): (Side, Price, Price) = each(
+    (:buy, 11, 10),
+    (:sell, 10, 11),
+    (:buy, 92233720368.54775807, -92233720368.54775808),
+    (:sell, -92233720368.54775808, 92233720368.54775807),
+  )
+
+  orders = [
+    limit(side, 9, worse),
+    limit(side, 1, better),
+    market(side, 1),
+    limit(side, 9, better),
+    market(side, 9),
+    limit(side, 1, worse),
+  ]
+
+  var book = Book.new(10)
+  added = orders.map(order => Remainder { id: book.add(order), order })
+  expect book.ranked(side) == [2, 4, 1, 3, 0, 5].map(arrival => added[arrival])
+  expect book.ranked(if side == :buy { :sell } else { :buy }).is_empty()
+}
+
+test "a cancel doesn't reorder the others, and the order that takes its place ranks last" {
+  var book = Book.new(10)
+  ids = List.filled_by(4, _ => book.add(limit(:buy, 5, 10)))
+  book.cancel(ids[0])
+  newest = book.add(limit(:buy, 5, 10))
+  expect book.ranked(:buy).map(resting => resting.id) == [ids[1], ids[2], ids[3], newest]
+}

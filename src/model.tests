@@ -1,7 +1,7 @@
 // Compares the book with a slow model, which works everything out again from the resting orders.
 import maps
 import random
-import ../opening_price { Book, OrderId }
+import ../opening_price { Book, OrderId, Remainder }
 import ./orders { Kind, Order, Price, Side }
 import ./quotes { Quote }
 
@@ -45,6 +45,14 @@ pub fn Model.indicative(self) -> Quote? {
   left.min_by(q => ((q.price - @reference).abs(), -q.price))
 }
 
+// A side's arrivals in rank order. It goes through the prices from the best, after the market.
+pub fn Model.ranked(self, side: Side) -> List<Int> {
+  prices = if side == :buy { @prices().reversed() } else { @prices() }
+  kinds = [Kind.market] + prices.map(price => Kind.limit(price))
+  arrivals = @resting.keys().sorted().filter(arrival => @resting[arrival].side == side)
+  kinds.flat_map(kind => arrivals.filter(arrival => @resting[arrival].kind == kind))
+}
+
 // Few prices and small quantities make ties common.
 type Tick = Int where -3 <= it <= 4
 type Lots = Int where 1 <= it <= 3
@@ -61,7 +69,7 @@ fn check(steps: [Step], reference: Price) {
       :cancel(choice) => cancel(edit book, edit model, ids, choice)
     }
 
-    expect_same(book, model)
+    expect_same(book, model, ids)
   }
 }
 
@@ -80,10 +88,14 @@ fn cancel(edit book: Book, edit model: Model, ids: [OrderId], choice: u8) {
   }
 }
 
-fn expect_same(book: Book, model: Model) {
+fn expect_same(book: Book, model: Model, ids: [OrderId]) {
   expect book.indicative() == model.indicative()
   expect book.depth.levels().map(level => level.price) == model.prices()
   for side in Side.all {
+    expect book.ranked(side) == model.ranked(side).map(arrival => {
+      Remainder { id: ids[arrival], order: model.resting[arrival] }
+    })
+
     expect book.depth.market.on(side) == model.total(side, kind => kind is :market)
     for level in book.depth.levels() {
       expect level.totals.on(side) == model.total(side, kind => kind == :limit(level.price))
@@ -142,7 +154,7 @@ test "an id cancels the order that it was given for, in the books that have it, 
     }
 
     for at, book in books {
-      expect_same(book, models[at])
+      expect_same(book, models[at], ids)
       for arrival, id in ids { expect book.order(id) == models[at].resting.get(arrival) }
     }
   }
