@@ -9,12 +9,13 @@ import cli
 import io
 import system
 import ../opening_price { Refusal }
-import ./order_file { Mistake }
+import ./order_file { Command, Mistake }
 import ./orders { Price }
 import ./replay { NameTaken, Replay }
 
 // Replays an order file, and prints the indicative opening price after each change. Each line is
 // "buy NAME QUANTITY PRICE", "sell NAME QUANTITY PRICE" or "cancel NAME". A PRICE may be "market".
+// The line "orders" lists the resting orders.
 data Options {
   file: cli.FileOrDash?,  // the order file, or else standard input
   reference: Reference,   // a candidate price, such as the previous close, which breaks ties
@@ -43,17 +44,13 @@ fn main() -> u8 {
   var auction = Replay.new(options.reference.price), line_number = 0, exit_code: u8 = 0
   for_each_line(options.file, line => {
     line_number += 1
-    change = order_file.parse_line(line) else return
-    auction.apply(change) catch e {
+    command = order_file.parse_line(line) else return
+    obey(edit auction, command, text => Console.print("{line_number}: {text}")) catch e {
       exit_code = report_line(exit_refused, line_number, match e {
         Refusal(refusal) => "refused: {refusal.message}"
         NameTaken(_) => "refused: an earlier order has that name"
       })
-
-      return
     }
-
-    Console.print("{line_number}: {replay.describe(auction.book.indicative())}")
   }) catch e {
     // The replay stops at a line that it can't read, since every later price might be wrong.
     return match e {
@@ -63,6 +60,15 @@ fn main() -> u8 {
   }
 
   exit_code
+}
+
+fn obey(edit auction: Replay, command: Command, print: fn(Str)) {
+  match command {
+    :change(change) => auction.apply(change)
+    :orders => return auction.list_orders(print)
+  }
+
+  print(replay.describe(auction.book.indicative()))
 }
 
 fn for_each_line<E>(file: cli.FileOrDash?, handle: fn([u8]) fails E) {

@@ -91,6 +91,28 @@ test "the reference stays in after its level goes" with scenarios {
   expect_answer("100", "buy a 10 100, sell b 10 100, buy c 5 101, cancel a, cancel b{more}", answer)
 }
 
+// Commas separate the lines of `orders`, and those that are `printed` from some line to the end.
+fn expect_printed(reference: Str, orders: Str, printed: Str, exit_code: Int = 0, stderr: Str = "") {
+  with_tool(() => {
+    run = run_command("--reference {reference}", input: orders.replace(", ", "\n"))
+    lines = run.stdout.lines()
+    from = lines.find_where(line => line.cut(':').0 == printed.cut(':').0) else lines.size
+    expect lines[from..].join(", ") == printed
+    expect run.exit_code == exit_code and run.stderr == stderr
+  })
+}
+
+test "orders lists the buys and then the sells, and changes nothing" with scenarios {
+  expect_printed(
+    "10",
+    "orders, sell a 2 10.50, buy b 1 -1, sell c 3 market, buy d 4 9, orders, cancel c, orders",
+    "1: no orders, 2: no price, 3: no price, 4: price -1 volume 1 imbalance 2 sell, "
+      + "5: price 9 volume 3 imbalance 1 buy, "
+      + "6: buy d 4 9, 6: buy b 1 -1, 6: sell c 3 market, 6: sell a 2 10.5, 7: no price, "
+      + "8: buy d 4 9, 8: buy b 1 -1, 8: sell a 2 10.5",
+  )
+}
+
 test "a last line with no ending is taken as it stands" with scenarios {
   with_tool(() => {
     expect run_command("-r 10", input: "buy a 3 10\nsell b 5 1")
@@ -271,66 +293,91 @@ table Lots | quantity: Int {
 }
 
 // The first few names are those that could be mistaken for each other, or for the format's words.
-const odd_names: List<Text> = ["a", "A", "aa", "é", "cancel", "market", "#a", "1", "01"]
+const odd_names: List<Text> = ["a", "A", "aa", "é", "cancel", "market", "orders", "#a", "1", "01"]
 
 fn name_of(number: Int) -> Text { odd_names.get(number) else "order{number}" }
 
 // A name is given by its number, and an order with no tick is a market order.
-type Line = add(name: u8, Side, Lots, Tick?) | cancel(name: u8) | comment | blank
+type Line = add(name: u8, Side, Lots, Tick?) | cancel(name: u8) | orders | comment | blank
 
 fn written(line: Line, name_count: Int) -> Text {
   match line {
     :add(name, side, lots, tick) =>
       "{side.name} {name_of(Int(name) % name_count)} {lots.quantity} {tick?.written else "market"}"
     :cancel(name) => "cancel {name_of(Int(name) % name_count)}"
+    :orders => "orders"
     :comment => "# cancel a"
     :blank => ""
   }
 }
 
-// The model's orders are kept under the numbers of their names.
-type ModelReplay { model: Model, used_names: Set<Int> = Set() }
+// The model's orders are kept under the positions of their names.
+type ModelReplay { model: Model, names: List<Text> = [] }
 
 // Makes the line's change, or returns why it's refused.
 fn ModelReplay.refusal_of(edit self, line: Line, name_count: Int) -> Text? {
   match line {
     :add(number, side, lots, tick) => {
-      name = Int(number) % name_count
-      if @used_names.has(name) { return "an earlier order has that name" }
+      name = name_of(Int(number) % name_count)
+      if @names.has(name) { return "an earlier order has that name" }
       if i128(@model.total(side, _ => true)) + lots.quantity > Int.max_value() {
         return "that side's total quantity would be too large"
       }
 
       kind: Kind = if tick is some(limit) { :limit(limit.price) } else { :market }
-      @used_names.add(name)
-      @model.resting[name] = Order { side, quantity: lots.quantity, kind }
+      @model.resting[@names.size] = Order { side, quantity: lots.quantity, kind }
+      @names.push(name)
     }
-    :cancel(number) => if @model.resting.swap_remove(Int(number) % name_count) is none {
-      return "the order is unknown, or is already cancelled"
+    :cancel(number) => {
+      arrival = @names.find(name_of(Int(number) % name_count))
+      if @model.resting.swap_remove(arrival else @names.size) is none {
+        return "the order is unknown, or is already cancelled"
+      }
     }
-    :comment | :blank => {}
+    :orders | :comment | :blank => {}
   }
 
   none
 }
 
+// What's printed for a line that wasn't refused.
+fn ModelReplay.answer(self, line: Line) -> List<Text> {
+  match line {
+    :add(_, _, _, _) | :cancel(_) => [published(@model)]
+    :orders => @listing()
+    :comment | :blank => []
+  }
+}
+
+fn ModelReplay.listing(self) -> List<Text> {
+  if @model.resting.is_empty() { return ["no orders"] }
+  (@model.ranked(:buy) + @model.ranked(:sell)).map(arrival => {
+    order = @model.resting[arrival]
+    price = if order.kind is :limit(limit) { as_printed(limit) } else { "market" }
+    "{order.side.name} {@names[arrival]} {order.quantity} {price}"
+  })
+}
+
+fn as_printed(price: Price) -> Text {
+  Tick.all.first_where(tick => tick.price == price)?.printed else panic("prices are ticks")
+}
+
 fn published(model: Model) -> Text {
   quote = model.indicative() else return "no price"
-  tick = Tick.all.first_where(tick => tick.price == quote.price) else panic("prices are ticks")
+  price = as_printed(quote.price)
   surplus = quote.demand - quote.supply
   side = if surplus > 0 { " buy" } else if surplus < 0 { " sell" } else { "" }
-  "price {tick.printed} volume {min(quote.demand, quote.supply)} imbalance {surplus.abs()}{side}"
+  "price {price} volume {min(quote.demand, quote.supply)} imbalance {surplus.abs()}{side}"
 }
 
 fn modeled(lines: [Line], reference: Tick, name_count: Int) -> CommandResult {
   var expected = ModelReplay { model: Model { reference: reference.price } }
   var stdout = "", stderr = ""
   for index, line in lines {
-    if line is :comment | :blank { continue }
     if expected.refusal_of(line, name_count) is some(reason) {
       stderr.add("opening-price: line {index + 1}: refused: {reason}\n")
     } else {
-      stdout.add("{index + 1}: {published(expected.model)}\n")
+      for text in expected.answer(line) { stdout.add("{index + 1}: {text}\n") }
     }
   }
 
@@ -363,6 +410,8 @@ test "it does so over a long file, which ends by cancelling every name" (seed: u
       1..=5 => :add(name, side, lots, Tick.all[rng.below(Tick.all.size)])
       else => :cancel(name)
     })
+
+    if rng.below(20) == 0 { lines.push(:orders) }
   }
 
   for name in 0..name_count { lines.push(:cancel(u8(name))) }

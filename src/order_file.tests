@@ -1,10 +1,17 @@
 expect parse_line("buy b1 100 10.05")
-  == :add("b1", Order { side: :buy, quantity: 100, kind: :limit(10.05) })
+  == :change(:add("b1", Order { side: :buy, quantity: 100, kind: :limit(10.05) }))
 
 expect parse_line("  sell\ts1  7 market ")
-  == :add("s1", Order { side: :sell, quantity: 7, kind: :market })
+  == :change(:add("s1", Order { side: :sell, quantity: 7, kind: :market }))
 
-expect parse_line("cancel b1") == :cancel("b1")
+expect parse_line("cancel b1") == :change(:cancel("b1"))
+expect parse_line(" orders ") == :orders
+
+test "a single word is a mistake with more after it, and can still be a name" {
+  word = "orders"
+  expect parse_line("{word} {each("now", "a 1", "a 1 2", "# now")}") fails :bad_form
+  expect parse_line("cancel {word}") == :change(:cancel(word))
+}
 
 test "blank lines and comments are skipped" {
   expect parse_line(each("", " \t", "# buy b1 1 1", "  #x")) is none
@@ -19,7 +26,7 @@ test "each kind of mistake is named" {
 
 test "a carriage return is a mistake inside a line, but not at either end" {
   expect parse_line(each("# x\rcancel a", "cancel a\rcancel b", "cancel\ra")) fails :bad_ending
-  expect parse_line(each("cancel a\r", "\rcancel a")) == :cancel("a")
+  expect parse_line(each("cancel a\r", "\rcancel a")) == :change(:cancel("a"))
 }
 
 test "a quantity is a whole number that's at least 1, and fits" {
@@ -35,7 +42,7 @@ test "a price is never rounded or cut down" {
 test "a price may have a sign, an exponent or spare zeros" {
   price = each("0.5", "+0.5", ".5", "5e-1", "0.500000000")
   expect parse_line("buy a 1 {price}")
-    == :add("a", Order { side: :buy, quantity: 1, kind: :limit(0.5) })
+    == :change(:add("a", Order { side: :buy, quantity: 1, kind: :limit(0.5) }))
 }
 
 test "a price is refused just past either end of its range" {
@@ -47,5 +54,5 @@ test "a price is refused just past either end of its range" {
 
 test "every order can be written in a file" (order: Order) {
   price = if order.kind is :limit(limit) { limit.text() } else { "market" }
-  expect parse_line("{order.side.name} a {order.quantity} {price}") == :add("a", order)
+  expect parse_line("{order.side.name} a {order.quantity} {price}") == :change(:add("a", order))
 }

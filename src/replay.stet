@@ -1,7 +1,7 @@
 // Applies an order file's changes to a book, and words what's published.
-import ../opening_price { Book, OrderId, Refusal, fits, is_one_more }
+import ../opening_price { Book, OrderId, Refusal, Remainder, fits, is_one_more }
 import ./order_file { Change }
-import ./orders { Order, Price }
+import ./orders { Order, Price, Side }
 import ./quotes { Quote }
 
 pub type Replay {
@@ -86,9 +86,24 @@ pub fn Replay.apply(edit self, change: Change) {
   }
 }
 
+// The names are kept in the order of their arrival, which an id's serial counts too.
+fn Replay.name_of(self, id: OrderId) -> Str { @ids.key_at(id.serial) }
+
+// Prints the resting orders, the buys first.
+pub fn Replay.list_orders(self, print: fn(Str)) {
+  if @book.entries.size() == 0 { print("no orders") }
+  for side in Side.all {
+    for Remainder { id, order } in @book.ranked(side) {
+      price = if order.kind is :limit(limit) { price_text(limit) } else { "market" }
+      print("{side.name} {@name_of(id)} {order.quantity} {price}")
+    }
+  }
+}
+
 pub fn describe(indicative: Quote?) -> Text {
   quote = indicative else return "no price"
-  price = quote.price.text().without_trailing_zeros()
-  text = "price {price} volume {quote.volume()} imbalance {quote.imbalance()}"
+  text = "price {price_text(quote.price)} volume {quote.volume()} imbalance {quote.imbalance()}"
   if quote.pressure() is some(side) { "{text} {side.name}" } else { text }
 }
+
+fn price_text(price: Price) -> Text { price.text().without_trailing_zeros() }
