@@ -1,8 +1,8 @@
 // The order book before the open, and the price at which it would open if the auction ended now.
-// Orders rest in it until they're cancelled, and none of them trade.
+// Orders rest in it until they're cancelled, or until an open fills them or has them expire.
 pub module
 
-part ranking, rules
+part opening, ranking, rules
 
 must be proved
 must only panic explicitly
@@ -38,7 +38,7 @@ pub data OrderId {
 pub data Entry { serial: Int, nonce: Int, order: Order }
 
 pub table Refusal   | message: Str {
-  not_resting       | "the order is unknown, or is already cancelled"
+  not_resting       | "the order is unknown, or is already cancelled, filled or expired"
   too_much_quantity | "that side's total quantity would be too large"
 }
 
@@ -66,7 +66,7 @@ pub type Book {
 
   claim every method { @tag == old @tag }
 
-  // Nothing that's done to a book brings a cancelled order's id back.
+  // Nothing that's done to a book brings back the id of an order that has gone.
   claim every method {
     every id: OrderId {
       if (old self).is_retired(id) { @is_retired(id) }
@@ -92,12 +92,15 @@ pub fn Book.new(reference: Price) -> Book uses Random {
   Book { tag, reference, entries: IdMap.new(), depth: Depth.new(), best, next_serial: 0 }
 }
 
-// Returns the order that has this id, or none if it's unknown or cancelled.
+// Returns what's left of the order that has this id, or none if it's unknown or has gone.
 pub fn Book.order(self, id: OrderId) -> Order? {
   if id.book_tag != @tag { return none }
   entry = try @entries.get(id.slot)
   if entry.serial == id.serial and entry.nonce == id.nonce { entry.order } else { none }
 }
+
+// Returns the quantity that still rests under this id.
+pub fn Book.left_of(self, id: OrderId) -> Total { @order(id)?.quantity else 0 }
 
 // Returns the indicative opening price and what would match there, or none if nothing would match
 // at any price.
@@ -127,7 +130,7 @@ pub fn Book.add(edit self, order: Order) -> OrderId fails Refusal uses Random {
 }
 
 pub fn Book.cancel(edit self, id: OrderId) fails Refusal {
-  // Cancelling an unknown order, or one already cancelled, is refused and changes nothing.
+  // Cancelling an unknown order, or one that has gone, is refused and changes nothing.
   claim fails == ((old self).order(id) is none)
   claim if fails { fails Refusal.not_resting }
   claim if fails { identical(self, old self) } else { @reference == old @reference }
@@ -139,15 +142,27 @@ pub fn Book.cancel(edit self, id: OrderId) fails Refusal {
   claim every other: OrderId { other == id or @order(other) == (old self).order(other) }
 
   order = @order(id) else fail Refusal.not_resting
-  _ = @entries.remove(id.slot)
+  @reduce(id, order.quantity)
+}
 
-  // Without these steps, the proof that the levels still add up takes a long search.
-  spec at = (old @entries).position_of(id.slot)
-  prove @entries.values == (old @entries.values).swap_removed(at)
-  prove order == (old self).orders()[at] and @orders() == (old self).orders().swap_removed(at)
-  proof removal_subtracts((old self).orders(), at)
+// Takes some or all of a resting order's quantity out of the book.
+fn Book.reduce(edit self, id: OrderId, quantity: Quantity) {
+  proved require quantity <= @left_of(id)
 
-  @depth.remove(order)
+  order = @entries.at(id.slot).order
+  if quantity < order.quantity {
+    @entries.at(id.slot).order.quantity -= quantity
+  } else {
+    _ = @entries.remove(id.slot)
+
+    // Without these steps, the proof that the levels still add up takes a long search.
+    spec at = (old @entries).position_of(id.slot)
+    prove @entries.values == (old @entries.values).swap_removed(at)
+    prove order == (old self).orders()[at] and @orders() == (old self).orders().swap_removed(at)
+    proof removal_subtracts((old self).orders(), at)
+  }
+
+  @depth.remove(Order { ..order, quantity })
   @best = auction.best_quote(@depth, @reference)
 }
 

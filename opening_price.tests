@@ -167,3 +167,57 @@ test "a cancel doesn't reorder the others, and the order that takes its place ra
   newest = book.add(limit(:buy, 5, 10))
   expect book.ranked(:buy).map(resting => resting.id) == [ids[1], ids[2], ids[3], newest]
 }
+
+test "an open fills one order, and the other rests under its id with what's left" {
+  var book = Book.new(10)
+  a = book.add(limit(:buy, 5, 10))
+  b = book.add(limit(:sell, 8, 10))
+  expect book.open() == Opening {
+    quote: Quote { price: 10, demand: 5, supply: 8 },
+    trades: [Trade { buyer: a, seller: b, quantity: 5 }],
+    expired: [],
+  }
+
+  expect book.order(b) == limit(:sell, 3, 10) and book.order(a) is none
+  expect book.depth.levels() == [Level { price: 10, totals: Totals { sell: 3 } }]
+  expect book.indicative() is none
+  expect book.cancel(a) fails :not_resting
+  book.cancel(b)
+  expect book.depth.levels().is_empty()
+}
+
+test "with no price nothing trades and the reference stays, but market orders expire" {
+  side = each(Side.all)
+  var book = Book.new(10)
+  stays = book.add(limit(side, 5, 9))
+  expires = book.add(market(side, 5))
+  expect book.open() == Opening {
+    quote: none,
+    trades: [],
+    expired: [Remainder { id: expires, order: market(side, 5) }],
+  }
+
+  expect book.reference == 10 and book.order(stays) == limit(side, 5, 9)
+  expect book.cancel(expires) fails :not_resting
+  expect book.open() == Opening { quote: none, trades: [], expired: [] }
+}
+
+test "a filled or expired id can't cancel the orders that take its place" {
+  var book = Book.new(10)
+  gone = [book.add(market(:buy, 5)), book.add(limit(:sell, 3, 10))]
+  _ = book.open()
+  newer = [book.add(market(:buy, 5)), book.add(limit(:sell, 3, 10))]
+  for id in gone { expect not newer.has(id) }
+  for id in gone { expect book.cancel(id) fails :not_resting }
+  expect book.indicative() == Quote { price: 10, demand: 5, supply: 3 }
+}
+
+test "opening a copy leaves its original as it was" {
+  var book = Book.new(100)
+  id = book.add(limit(:buy, 10, 105))
+  _ = book.add(limit(:sell, 4, 105))
+  var what_if = copy book
+  expect what_if.open().trades[0].buyer == id
+  expect what_if.reference == 105 and what_if.order(id) == limit(:buy, 6, 105)
+  expect book.reference == 100 and book.order(id) == limit(:buy, 10, 105)
+}

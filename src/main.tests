@@ -142,8 +142,8 @@ test "a refused change is reported, publishes nothing, and the replay goes on" w
     """
 
   stderr = """
-    opening-price: line 4: refused: the order is unknown, or is already cancelled
-    opening-price: line 5: refused: the order is unknown, or is already cancelled
+    opening-price: line 4: refused: the order is unknown, or is already cancelled, filled or expired
+    opening-price: line 5: refused: the order is unknown, or is already cancelled, filled or expired
     opening-price: line 6: refused: an earlier order has that name
     opening-price: line 7: refused: an earlier order has that name
     opening-price: line 8: refused: that side's total quantity would be too large
@@ -331,7 +331,7 @@ fn ModelReplay.refusal_of(edit self, line: Line, name_count: Int) -> Text? {
     :cancel(number) => {
       arrival = @names.find(name_of(Int(number) % name_count))
       if @model.resting.swap_remove(arrival else @names.size) is none {
-        return "the order is unknown, or is already cancelled"
+        return "the order is unknown, or is already cancelled, filled or expired"
       }
     }
     :orders | :comment | :blank => {}

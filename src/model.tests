@@ -1,7 +1,7 @@
 // Compares the book with a slow model, which works everything out again from the resting orders.
 import maps
 import random
-import ../opening_price { Book, OrderId, Remainder }
+import ../opening_price { Book, Opening, OrderId, Remainder, Trade }
 import ./orders { Kind, Order, Price, Side }
 import ./quotes { Quote }
 
@@ -53,10 +53,47 @@ pub fn Model.ranked(self, side: Side) -> List<Int> {
   kinds.flat_map(kind => arrivals.filter(arrival => @resting[arrival].kind == kind))
 }
 
+// Each order is given by its arrival.
+pub data ModelOpening {
+  quote: Quote?,
+  trades: List<(Int, Int, Int)> = [],  // the buyer, the seller and the quantity
+  expired: List<(Int, Order)> = [],
+}
+
+// Ranks both sides again for each trade.
+pub fn Model.open(edit self) -> ModelOpening {
+  var opening = ModelOpening { quote: @indicative() }
+  if opening.quote is some(quote) {
+    @reference = quote.price
+    var due = min(quote.demand, quote.supply)
+    while due > 0 {
+      buyer = @ranked(:buy)[0]
+      seller = @ranked(:sell)[0]
+      quantity = min(@resting[buyer].quantity, @resting[seller].quantity)
+      opening.trades.push((buyer, seller, quantity))
+      due -= quantity
+      for arrival in [buyer, seller] {
+        if @resting[arrival].quantity == quantity {
+          @resting.swap_remove(arrival)
+        } else {
+          @resting[arrival].quantity -= quantity
+        }
+      }
+    }
+  }
+
+  for arrival in @resting.keys().sorted() {
+    if @resting[arrival].kind is :market { opening.expired.push((arrival, @resting[arrival])) }
+  }
+
+  @resting.retain((_, order) => order.kind is not :market)
+  opening
+}
+
 // Few prices and small quantities make ties common.
 type Tick = Int where -3 <= it <= 4
 type Lots = Int where 1 <= it <= 3
-type Step = limit(Side, Lots, Tick) | market(Side, Lots) | cancel(u8)
+type Step = limit(Side, Lots, Tick) | market(Side, Lots) | cancel(u8) | open
 
 fn check(steps: [Step], reference: Price) {
   var book = Book.new(reference), model = Model { reference }, ids = List<OrderId>()
@@ -67,6 +104,7 @@ fn check(steps: [Step], reference: Price) {
       :market(side, quantity) =>
         add(edit book, edit model, edit ids, Order { side, quantity, kind: :market })
       :cancel(choice) => cancel(edit book, edit model, ids, choice)
+      :open => open(edit book, edit model, ids)
     }
 
     expect_same(book, model, ids)
@@ -88,8 +126,21 @@ fn cancel(edit book: Book, edit model: Model, ids: [OrderId], choice: u8) {
   }
 }
 
+fn open(edit book: Book, edit model: Model, ids: [OrderId]) {
+  expected = model.open()
+  expect book.open() == Opening {
+    quote: expected.quote,
+    trades: expected.trades.map(((buyer, seller, quantity)) => {
+      Trade { buyer: ids[buyer], seller: ids[seller], quantity }
+    }),
+    expired: expected.expired.map(((arrival, order)) => Remainder { id: ids[arrival], order }),
+  }
+
+  expect book.indicative() is none
+}
+
 fn expect_same(book: Book, model: Model, ids: [OrderId]) {
-  expect book.indicative() == model.indicative()
+  expect book.indicative() == model.indicative() and book.reference == model.reference
   expect book.depth.levels().map(level => level.price) == model.prices()
   for side in Side.all {
     expect book.ranked(side) == model.ranked(side).map(arrival => {
@@ -109,14 +160,17 @@ test "the book agrees with the model after every step" (steps: List<Step>, refer
 
 // Generated lists are mostly short, and seldom empty a book that was once full.
 test "they agree over a long auction, in which every order is cancelled in the end" {
+  opens_every = each(25, 1000)
   var rng = random.new(each(0..10)), steps = List<Step>()
-  for _ in 0..150 {
+  for count in 1..=150 {
     side = Side.all[rng.below(2)]
     steps.push(match rng.below(10) {
       0 => :market(side, 1 + rng.below(3))
       1..=5 => :limit(side, 1 + rng.below(3), rng.below(8) - 3)
       else => :cancel(u8(rng.below(256)))
     })
+
+    if count % opens_every == 0 { steps.push(:open) }
   }
 
   for arrival in 0..150 { steps.push(:cancel(u8(arrival))) }
