@@ -15,7 +15,7 @@ import ./replay { NameTaken, Replay }
 
 // Replays an order file, and prints the indicative opening price after each change. Each line is
 // "buy NAME QUANTITY PRICE", "sell NAME QUANTITY PRICE" or "cancel NAME". A PRICE may be "market".
-// The line "orders" lists the resting orders.
+// The line "open" opens the auction and prints its trades, and "orders" lists the resting orders.
 data Options {
   file: cli.FileOrDash?,  // the order file, or else standard input
   reference: Reference,   // a candidate price, such as the previous close, which breaks ties
@@ -65,6 +65,7 @@ fn main() -> u8 {
 fn obey(edit auction: Replay, command: Command, print: fn(Str)) {
   match command {
     :change(change) => auction.apply(change)
+    :open => auction.open(print)
     :orders => return auction.list_orders(print)
   }
 

@@ -113,6 +113,93 @@ test "orders lists the buys and then the sells, and changes nothing" with scenar
   )
 }
 
+test "an open trades down both sides in rank order" with scenarios {
+  expect_printed(
+    "10",
+    "buy ann 300 10.10, sell bob 200 10, sell cy 100 market, buy di 150 10.05, "
+      + "sell eve 250 10.05, orders, open, orders",
+    "5: price 10.05 volume 450 imbalance 100 sell, 6: buy ann 300 10.1, 6: buy di 150 10.05, "
+      + "6: sell cy 100 market, 6: sell bob 200 10, 6: sell eve 250 10.05, "
+      + "7: open price 10.05 volume 450, 7: trade ann cy 100, 7: trade ann bob 200, "
+      + "7: trade di eve 150, 7: no price, 8: sell eve 100 10.05",
+  )
+}
+
+test "arrival decides who trades, also after a cancel" with scenarios {
+  expect_printed(
+    "10",
+    "buy d 5 10, buy c 5 10, buy b 5 10, buy a 5 10, cancel d, sell s 7 10, open, orders",
+    "7: open price 10 volume 7, 7: trade c s 5, 7: trade b s 2, 7: no price, "
+      + "8: buy b 3 10, 8: buy a 5 10",
+  )
+}
+
+test "market orders go first, and what's left of them expires" with scenarios {
+  expect_printed(
+    "100",
+    "buy a 5 101, buy b 10 market, buy c 10 market, sell s 4 99, open, orders",
+    "5: open price 101 volume 4, 5: trade b s 4, 5: expired b 6, 5: expired c 10, 5: no price, "
+      + "6: buy a 5 101",
+  )
+}
+
+test "if nothing trades, the reference stays" with scenarios {
+  expect_printed(
+    "10",
+    "buy a 5 market, buy b 5 9, open, cancel b, orders, open, buy c 1 market, sell d 1 market",
+    "3: open no trade, 3: expired a 5, 3: no price, 4: no price, 5: no orders, 6: open no trade, "
+      + "6: no price, 7: no price, 8: price 10 volume 1 imbalance 0",
+  )
+}
+
+test "a filled order is gone, and a partly filled one can be cancelled" with scenarios {
+  stderr = """
+    opening-price: line 4: refused: the order is unknown, or is already cancelled, filled or expired
+    opening-price: line 5: refused: an earlier order has that name
+
+    """
+
+  expect_printed(
+    "10",
+    "buy a 5 10, sell b 8 10, open, cancel a, buy a 1 10, buy c 9 10, cancel b, orders",
+    "3: open price 10 volume 5, 3: trade a b 5, 3: no price, "
+      + "6: price 10 volume 3 imbalance 6 buy, 7: no price, 8: buy c 9 10",
+    exit_code: 1,
+    stderr: stderr,
+  )
+}
+
+test "a remainder keeps its rank, and the reference moves" with scenarios {
+  expect_printed(
+    "100",
+    "buy a 10 105, sell b 4 105, open, buy c 5 105, sell d 7 105, open, cancel c, "
+      + "buy e 1 market, sell f 1 market",
+    "6: open price 105 volume 7, 6: trade a d 6, 6: trade c d 1, 6: no price, 7: no price, "
+      + "8: no price, 9: price 105 volume 1 imbalance 0",
+  )
+}
+
+test "an open makes room, and open and orders can still be names" with scenarios {
+  most = 9223372036854775807
+  expect_printed(
+    "10",
+    "buy open {most} market, sell orders {most} 10, open, buy c {most} 10",
+    "3: open price 10 volume {most}, 3: trade open orders {most}, 3: no price, 4: no price",
+  )
+}
+
+test "open with more words stops the replay, and the message names each kind of line"
+    with scenarios {
+  expect_printed(
+    "10",
+    "buy a 5 10, sell b 5 10, open now, orders",
+    "1: no price, 2: price 10 volume 5 imbalance 0",
+    exit_code: 2,
+    stderr: "opening-price: line 3: expected buy or sell with a name, a quantity and a price, "
+      + "cancel with a name, or open or orders alone\n",
+  )
+}
+
 test "a last line with no ending is taken as it stands" with scenarios {
   with_tool(() => {
     expect run_command("-r 10", input: "buy a 3 10\nsell b 5 1")
@@ -252,6 +339,8 @@ test "each change is answered before the next line comes" with scenarios {
     ("sell b 3 10\nsell c", "2: price 10 volume 3 imbalance 2 buy\n"),
     (" 2 market\n# A comment.\n", "3: price 10 volume 5 imbalance 0\n"),
     ("cancel b\ncancel a\n", "5: price 10 volume 2 imbalance 3 buy\n6: no price\n"),
+    ("open\n", "7: open no trade\n7: expired c 2\n7: no price\n"),
+    ("orders\n", "8: no orders\n"),
   ]
 
   with_tool(() => {
@@ -264,7 +353,7 @@ test "each change is answered before the next line comes" with scenarios {
     }
 
     process.type_text("cancel a\n")
-    expect becomes_true(1s, () => process.stderr().contains("line 7: refused"))
+    expect becomes_true(1s, () => process.stderr().contains("line 9: refused"))
     expect process.exit_code() is none
     process.close_input()
     expect process.wait_for_exit(1s) == 1 and process.stdout() == printed
@@ -293,18 +382,21 @@ table Lots | quantity: Int {
 }
 
 // The first few names are those that could be mistaken for each other, or for the format's words.
-const odd_names: List<Text> = ["a", "A", "aa", "é", "cancel", "market", "orders", "#a", "1", "01"]
+const odd_names: List<Text> = [
+  "a", "A", "aa", "é", "cancel", "market", "open", "orders", "#a", "1", "01",
+]
 
 fn name_of(number: Int) -> Text { odd_names.get(number) else "order{number}" }
 
 // A name is given by its number, and an order with no tick is a market order.
-type Line = add(name: u8, Side, Lots, Tick?) | cancel(name: u8) | orders | comment | blank
+type Line = add(name: u8, Side, Lots, Tick?) | cancel(name: u8) | open | orders | comment | blank
 
 fn written(line: Line, name_count: Int) -> Text {
   match line {
     :add(name, side, lots, tick) =>
       "{side.name} {name_of(Int(name) % name_count)} {lots.quantity} {tick?.written else "market"}"
     :cancel(name) => "cancel {name_of(Int(name) % name_count)}"
+    :open => "open"
     :orders => "orders"
     :comment => "# cancel a"
     :blank => ""
@@ -334,19 +426,40 @@ fn ModelReplay.refusal_of(edit self, line: Line, name_count: Int) -> Text? {
         return "the order is unknown, or is already cancelled, filled or expired"
       }
     }
-    :orders | :comment | :blank => {}
+    :open | :orders | :comment | :blank => {}
   }
 
   none
 }
 
-// What's printed for a line that wasn't refused.
-fn ModelReplay.answer(self, line: Line) -> List<Text> {
+// What's printed for a line that wasn't refused. An open is carried out here.
+fn ModelReplay.answer(edit self, line: Line) -> List<Text> {
   match line {
     :add(_, _, _, _) | :cancel(_) => [published(@model)]
+    :open => @open() + [published(@model)]
     :orders => @listing()
     :comment | :blank => []
   }
+}
+
+fn ModelReplay.open(edit self) -> List<Text> {
+  opening = @model.open()
+  var lines: List<Text> = [
+    match opening.quote {
+      some(q) => "open price {as_printed(q.price)} volume {min(q.demand, q.supply)}"
+      none => "open no trade"
+    },
+  ]
+
+  for (buyer, seller, quantity) in opening.trades {
+    lines.push("trade {@names[buyer]} {@names[seller]} {quantity}")
+  }
+
+  for (arrival, order) in opening.expired {
+    lines.push("expired {@names[arrival]} {order.quantity}")
+  }
+
+  lines
 }
 
 fn ModelReplay.listing(self) -> List<Text> {
@@ -400,6 +513,7 @@ test "the command prints what the model does" (lines: List<Line>, reference: Tic
 test "it does so over a long file, which ends by cancelling every name" (seed: u64, reference: Tick)
     with scenarios {
   name_count = 60
+  has_opens = each(false, true)
   var rng = random.new(seed), lines = List<Line>()
   for _ in 0..150 {
     name = u8(rng.below(name_count))
@@ -412,6 +526,7 @@ test "it does so over a long file, which ends by cancelling every name" (seed: u
     })
 
     if rng.below(20) == 0 { lines.push(:orders) }
+    if has_opens and rng.below(20) == 0 { lines.push(:open) }
   }
 
   for name in 0..name_count { lines.push(:cancel(u8(name))) }

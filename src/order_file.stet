@@ -4,12 +4,13 @@ import ./orders { Kind, Order, Price, Quantity, Side }
 // The file chooses a name for each order, which is any word.
 pub type Change = add(name: Text, order: Order) | cancel(name: Text)
 
-pub type Command = change(Change) | orders
+pub type Command = change(Change) | open | orders
 
 // What `Price.read` accepts, for any message that refuses a price.
 pub const price_form = "a number with at most 8 decimal places and within 92233720368 of 0"
 
-const forms = "buy or sell with a name, a quantity and a price, cancel with a name, or orders alone"
+const forms =
+  "buy or sell with a name, a quantity and a price, cancel with a name, or open or orders alone"
 
 pub table Mistake | message: Str {
   not_utf8        | "the line isn't UTF-8"
@@ -27,6 +28,7 @@ pub fn parse_line(line: [u8]) -> Command? {
   text = line.utf8() else fail Mistake.not_utf8
   match text.words().list() {
     [] => none
+    ["open"] => :open
     ["orders"] => :orders
     ["cancel", name] => :change(:cancel(name))
     [side, name, quantity, price] => :change(:add(name, parse_order(side, quantity, price)))

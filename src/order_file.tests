@@ -5,10 +5,11 @@ expect parse_line("  sell\ts1  7 market ")
   == :change(:add("s1", Order { side: :sell, quantity: 7, kind: :market }))
 
 expect parse_line("cancel b1") == :change(:cancel("b1"))
+expect parse_line("open") == :open
 expect parse_line(" orders ") == :orders
 
 test "a single word is a mistake with more after it, and can still be a name" {
-  word = "orders"
+  word = each("open", "orders")
   expect parse_line("{word} {each("now", "a 1", "a 1 2", "# now")}") fails :bad_form
   expect parse_line("cancel {word}") == :change(:cancel(word))
 }

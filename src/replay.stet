@@ -1,5 +1,5 @@
-// Applies an order file's changes to a book, and words what's published.
-import ../opening_price { Book, OrderId, Refusal, Remainder, fits, is_one_more }
+// Applies an order file's lines to a book, and words what comes of them.
+import ../opening_price { Book, OrderId, Refusal, Remainder, Trade, fits, is_one_more }
 import ./order_file { Change }
 import ./orders { Order, Price, Side }
 import ./quotes { Quote }
@@ -7,7 +7,7 @@ import ./quotes { Quote }
 pub type Replay {
   pub readonly book: Book,
 
-  // A name stays here after its order is cancelled, so a repeated cancel can't hit a newer order.
+  // A name stays here after its order has gone, so a repeated cancel can't hit a newer order.
   ids: Map<Text, OrderId>,
 }
   // No two names have the same id, and no later order will get one of theirs.
@@ -16,10 +16,10 @@ pub type Replay {
     every other, other_id in @ids { name == other or id != other_id }
   }
 
-  // Once a name's order is cancelled, that name never has an order again.
+  // Once a name's order is cancelled, filled or expired, that name never has an order again.
   claim every method {
     every name: Text {
-      if (old self).is_cancelled(name) { @is_cancelled(name) }
+      if (old self).is_gone(name) { @is_gone(name) }
     }
   }
 
@@ -28,9 +28,7 @@ pub spec fn Replay.order(self, name: Text) -> Order? { @book.order(try @ids.get(
 
 pub spec fn Replay.is_taken(self, name: Text) -> Bool { @ids.has(name) }
 
-pub spec fn Replay.is_cancelled(self, name: Text) -> Bool {
-  @is_taken(name) and @order(name) is none
-}
+pub spec fn Replay.is_gone(self, name: Text) -> Bool { @is_taken(name) and @order(name) is none }
 
 spec fn changes_only(before: Replay, after: Replay, name: Text) -> Bool {
   after.book.reference == before.book.reference and every other: Text {
@@ -68,7 +66,7 @@ pub fn Replay.apply(edit self, change: Change) {
   claim if change is :cancel(name) {
     if (old self).order(name) is some(order) {
       succeeds
-        and @is_cancelled(name)
+        and @is_gone(name)
         and is_one_more((old @book).orders(), @book.orders(), order)
         and changes_only(old self, self, name)
     } else {
@@ -88,6 +86,23 @@ pub fn Replay.apply(edit self, change: Change) {
 
 // The names are kept in the order of their arrival, which an id's serial counts too.
 fn Replay.name_of(self, id: OrderId) -> Str { @ids.key_at(id.serial) }
+
+// Opens the book, and prints the opening price, the trades and what expired.
+pub fn Replay.open(edit self, print: fn(Str)) {
+  opening = @book.open()
+  print(match opening.quote {
+    some(quote) => "open price {price_text(quote.price)} volume {quote.volume()}"
+    none => "open no trade"
+  })
+
+  for Trade { buyer, seller, quantity } in opening.trades {
+    print("trade {@name_of(buyer)} {@name_of(seller)} {quantity}")
+  }
+
+  for Remainder { id, order } in opening.expired {
+    print("expired {@name_of(id)} {order.quantity}")
+  }
+}
 
 // Prints the resting orders, the buys first.
 pub fn Replay.list_orders(self, print: fn(Str)) {

@@ -5,11 +5,15 @@ set -eu
 
 mkfifo orders answers
 
-# Sends $1, and expects $2 to be the next line that comes back.
+# Sends $1, and expects the other arguments to be the next lines that come back.
 exchange() {
-  printf '%b' "$1" >&4
-  read -r answer <&3 || { echo "no answer came after '$1'"; exit 1; }
-  [ "$answer" = "$2" ] || { echo "expected '$2' after '$1', but got '$answer'"; exit 1; }
+  sent=$1
+  shift
+  printf '%b' "$sent" >&4
+  for line in "$@"; do
+    read -r answer <&3 || { echo "no answer came after '$sent'"; exit 1; }
+    [ "$answer" = "$line" ] || { echo "expected '$line' after '$sent', but got '$answer'"; exit 1; }
+  done
 }
 
 # Talks to the program that has just been started in the background.
@@ -20,6 +24,9 @@ converse() {
   exchange ' 2 market\n# A comment.\n' '3: price 10 volume 5 imbalance 0'
   exchange 'buy a 1 10\n' 'opening-price: line 5: refused: an earlier order has that name'
   exchange 'cancel a\n' '6: no price'
+  exchange 'buy d 1 10\n' '7: price 10 volume 1 imbalance 4 sell'
+  exchange 'open\n' '8: open price 10 volume 1' '8: trade d c 1' '8: expired c 1' '8: no price'
+  exchange 'orders\n' '9: sell b 3 10'
   exec 4>&-
 
   code=0
