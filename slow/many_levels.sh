@@ -1,6 +1,6 @@
 #!/bin/sh
-# Replays files in which a change could take time for every level. Set PROGRAM to the full path of an
-# optimized build, which takes about a second for each.
+# Replays files in which a change could take time for every level, or for every order at its level. Set
+# PROGRAM to the full path of an optimized build, which takes about a second for each.
 set -eu
 
 folder=$(mktemp -d)
@@ -27,3 +27,10 @@ awk 'BEGIN {
 }' > orders
 expect_quick 'market orders that swing the price across the book' \
   '1000000: price 25000 volume 25000 imbalance 1 buy'
+
+awk 'BEGIN {
+  print "sell s 10 market"
+  for (i = 0; i < 500000; i++) print "buy b" i, 1, 1
+  for (i = 1; i < 500000; i++) print "cancel b" i * 7919 % 500000
+}' > orders
+expect_quick 'cancels from all over one long queue' '1000000: price 1 volume 1 imbalance 9 sell'
