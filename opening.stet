@@ -13,27 +13,93 @@ pub data Opening {
 // Trades the published volume at the published price, which becomes the reference. What's left of
 // any market order then expires, even if there was no price. The book can go on, and open again.
 pub fn Book.open(edit self) -> Opening {
+  spec before = old self
+  claim result.quote == before.indicative()
+  claim result.trades.sum(trade => trade.quantity) == (result.quote?.volume() else 0)
+  claim if result.quote is some(quote) { keeps_limits(before, result.trades, quote.price) }
+  claim keeps_priority(before, result.trades)
+
+  // Nothing is lost or invented.
+  claim every id: OrderId {
+    before.left_of(id) == traded(result.trades, id) + listed(result.expired, id) + @left_of(id)
+  }
+
+  claim every id: OrderId { has_same_terms(before, self, id) }
+
+  // All the market orders are gone, and only those expire.
+  claim every id: OrderId { @order(id)?.kind != :market }
+  claim every expired in result.expired { before.order(expired.id)?.kind == :market }
+
+  claim @indicative() is none
+  claim @reference == (result.quote?.price else before.reference)
+  claim @arrivals() == before.arrivals()
+
   quote = @indicative()
   var trades = List<Trade>()
   if quote is some(published) {
-    trades = @trade(published.volume())
+    trades = @trade(published)
     @set_reference(published.price)
+  }
+
+  prove every price: Price {
+    min(@depth.willing(:buy, price), @depth.willing(:sell, price)) == 0
+  } by {
+    no_price_matches_more(before, price)
   }
 
   Opening { quote, trades, expired: @expire(:buy) + @expire(:sell) }
 }
 
 // Trades the first-ranked buy with the first-ranked sell, and so on until the volume is done.
-fn Book.trade(edit self, volume: Total) -> List<Trade> {
+fn Book.trade(edit self, quote: Quote) -> List<Trade> {
+  proved require auction.is_exact(quote, @depth)
+
+  spec before = old self
+  claim result.sum(trade => trade.quantity) == quote.volume()
+  claim keeps_limits(before, result, quote.price) and keeps_priority(before, result)
+  claim every id: OrderId { before.left_of(id) == traded(result, id) + @left_of(id) }
+  claim only_shrinks(before, self)
+  claim is_taken_from_the_top(before, self, quote.volume())
+
   buys = @ranked(:buy)
   sells = @ranked(:sell)
   var trades = List<Trade>(), done = 0, next_buy = 0, next_sell = 0
-  while done < volume {
+  while done < quote.volume() {
+    invariant done == trades.sum(trade => trade.quantity) and 0 <= done <= quote.volume()
+    invariant is_queue(self, :buy, buys, next_buy) and is_queue(self, :sell, sells, next_sell)
+    invariant keeps_limits(before, trades, quote.price)
+    invariant every trade in trades {
+      every id: OrderId {
+        if is_ahead(before, id, trade.buyer) or is_ahead(before, id, trade.seller) {
+          @order(id) is none
+        }
+      }
+    }
+
+    invariant every id: OrderId { before.left_of(id) == traded(trades, id) + @left_of(id) }
+    invariant only_shrinks(before, self)
+    invariant is_taken_from_the_top(before, self, done)
+
+    spec start = self
+    proof first_is_most_willing(self, :buy, buys, next_buy, quote.price)
+    proof first_is_most_willing(self, :sell, sells, next_sell, quote.price)
     buyer = buys[next_buy].id
     seller = sells[next_sell].id
     quantity = min(@left_of(buyer), @left_of(seller))
     @reduce(buyer, quantity)
     @reduce(seller, quantity)
+    proof queue_moves_up(start, self, :buy, buys, next_buy)
+    proof queue_moves_up(start, self, :sell, sells, next_sell)
+    proof first_has_none_ahead(before, start, :buy, buys, next_buy)
+    proof first_has_none_ahead(before, start, :sell, sells, next_sell)
+    prove every price: Price {
+      @depth.willing(:buy, price) == max(0, start.depth.willing(:buy, price) - quantity)
+        and @depth.willing(:sell, price) == max(0, start.depth.willing(:sell, price) - quantity)
+    } by {
+      first_is_most_willing(start, :buy, buys, next_buy, price)
+      first_is_most_willing(start, :sell, sells, next_sell, price)
+    }
+
     trades.push(Trade { buyer, seller, quantity })
     done += quantity
     if @left_of(buyer) == 0 { next_buy += 1 }
@@ -45,8 +111,34 @@ fn Book.trade(edit self, volume: Total) -> List<Trade> {
 
 // Takes away a side's market orders, and returns them in rank order.
 fn Book.expire(edit self, side: Side) -> List<Remainder> {
+  spec before = old self
+  claim every id: OrderId { before.left_of(id) == listed(result, id) + @left_of(id) }
+  claim every expired in result { before.order(expired.id)?.kind == :market }
+  claim every id: OrderId { @order(id)?.side != side or @order(id)?.kind != :market }
+  claim only_shrinks(before, self)
+
   expired = @ranked(side).filter(resting => resting.order.kind is :market)
-  for Remainder { id, order } in expired { @reduce(id, order.quantity) }
+  prove expired.all_distinct(resting => resting.id)
+  prove every id: OrderId {
+    if @order(id)?.side == side and @order(id)?.kind == :market {
+      any resting in expired { resting.id == id }
+    }
+  }
+
+  for at, Remainder { id, order } in expired {
+    invariant every i in 0..expired.size {
+      @order(expired[i].id) == if i < at { none } else { expired[i].order }
+    }
+
+    invariant every other: OrderId {
+      before.left_of(other) == listed(expired[..at], other) + @left_of(other)
+    }
+
+    invariant only_shrinks(before, self)
+
+    @reduce(id, order.quantity)
+  }
+
   expired
 }
 

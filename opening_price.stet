@@ -2,7 +2,7 @@
 // Orders rest in it until they're cancelled, or until an open fills them or has them expire.
 pub module
 
-part opening, ranking, rules
+part opening, proofs/queues, ranking, rules
 
 must be proved
 must only panic explicitly
@@ -76,6 +76,9 @@ pub type Book {
 // The resting orders.
 pub spec fn Book.orders(self) -> [Order] { @entries.values.map(entry => entry.order) }
 
+// How many orders the book has ever accepted.
+pub spec fn Book.arrivals(self) -> Int { @next_serial }
+
 // Whether `add` can't give out this id, because it's another book's or its turn has passed.
 pub spec fn Book.is_used(self, id: OrderId) -> Bool {
   id.book_tag != @tag or id.serial < @next_serial
@@ -85,7 +88,7 @@ pub spec fn Book.is_used(self, id: OrderId) -> Bool {
 pub spec fn Book.is_retired(self, id: OrderId) -> Bool { @is_used(id) and @order(id) is none }
 
 pub fn Book.new(reference: Price) -> Book uses Random {
-  claim result.orders().is_empty() and result.reference == reference
+  claim result.orders().is_empty() and result.reference == reference and result.arrivals() == 0
 
   best = Quote { price: reference, demand: 0, supply: 0 }
   tag = clock.random_id(Int.max_value())
@@ -119,6 +122,17 @@ pub fn Book.add(edit self, order: Order) -> OrderId fails Refusal uses Random {
     every other: OrderId { other == result or @order(other) == (old self).order(other) }
   }
 
+  // It arrives after every order that's resting, which is what ranks it behind its equals.
+  claim if succeeds {
+    result.serial == (old self).arrivals() and @arrivals() == result.serial + 1
+  }
+
+  claim if succeeds {
+    every other: OrderId {
+      (old self).order(other) is none or other.serial < result.serial
+    }
+  }
+
   if not @depth.has_room_for(order) { fail Refusal.too_much_quantity }
   @depth.add(order)
   @best = auction.best_quote(@depth, @reference)
@@ -134,7 +148,7 @@ pub fn Book.cancel(edit self, id: OrderId) fails Refusal {
   claim fails == ((old self).order(id) is none)
   claim if fails { fails Refusal.not_resting }
   claim if fails { identical(self, old self) } else { @reference == old @reference }
-  claim @order(id) is none
+  claim @order(id) is none and @arrivals() == (old self).arrivals()
   claim if (old self).order(id) is some(order) {
     is_one_more((old self).orders(), @orders(), order)
   }
@@ -148,10 +162,22 @@ pub fn Book.cancel(edit self, id: OrderId) fails Refusal {
 // Takes some or all of a resting order's quantity out of the book.
 fn Book.reduce(edit self, id: OrderId, quantity: Quantity) {
   proved require quantity <= @left_of(id)
+  claim @reference == old @reference and @arrivals() == (old self).arrivals()
+  claim @left_of(id) == (old self).left_of(id) - quantity
+  claim has_same_terms(old self, self, id)
+  claim every other: OrderId { other == id or @order(other) == (old self).order(other) }
+  claim if (old self).order(id) is some(order) {
+    depth_types.is_willing_changed_by(old @depth, @depth, order, -quantity)
+      and (quantity < order.quantity or is_one_more((old self).orders(), @orders(), order))
+  }
 
   order = @entries.at(id.slot).order
   if quantity < order.quantity {
     @entries.at(id.slot).order.quantity -= quantity
+    spec at = (old @entries).position_of(id.slot)
+    spec less = Order { ..order, quantity: order.quantity - quantity }
+    prove order == (old self).orders()[at]
+      and @orders() == (old self).orders().with_item_at(at, less)
   } else {
     _ = @entries.remove(id.slot)
 

@@ -18,14 +18,35 @@ fn Remainder.ranks_ahead_of(self, other: Remainder) -> Bool {
 // Returns a side's resting orders in rank order: market orders, then the better limits, and the
 // earlier arrival among equals. It sorts them on each call, so adds and cancels keep no queues.
 pub fn Book.ranked(self, side: Side) -> List<Remainder> {
+  claim is_queue(self, side, result, 0)
+  claim every resting in result { @order(resting.id) == resting.order }
+
   var ranked = List<Remainder>()
   for at, entry in @entries.values {
+    invariant every resting in ranked {
+      @order(resting.id) == resting.order
+        and resting.order.side == side
+        and @entries.position_of(resting.id.slot) < at
+    }
+
+    invariant every id: OrderId {
+      if @order(id)?.side == side and @entries.position_of(id.slot) < at {
+        any resting in ranked { resting.id == id }
+      }
+    }
+
+    invariant ranked.all_distinct(resting => resting.id)
+
     if entry.order.side != side { continue }
     Entry { serial, nonce, order } = entry
     id = OrderId { book_tag: @tag, serial, nonce, slot: @entries.id_at(at) }
     ranked.push(Remainder { id, order })
   }
 
+  spec unsorted = ranked
+  prove is_strict_weak_order(ranked, (a, b) => a.ranks_ahead_of(b))
   ranked.sort_with((a, b) => a.ranks_ahead_of(b))
+  proof permutation_has_same_items(ranked, unsorted)
+  proof permutation_distinct(ranked, unsorted, resting => resting.id)
   ranked
 }

@@ -53,6 +53,77 @@ pub spec fn is_candidate(book: Book, price: Price) -> Bool {
   price == book.reference or is_in_book(book.orders(), price)
 }
 
+// Whether both orders rest on one side, and the first ranks ahead of the other.
+pub spec fn is_ahead(book: Book, id: OrderId, other_id: OrderId) -> Bool {
+  order = book.order(id) else return false
+  other = book.order(other_id) else return false
+  order.side == other.side and match (order.kind, other.kind) {
+    (:market, :limit(_)) => true
+    (:limit(_), :market) => false
+    (:limit(a), :limit(b)) if a != b => if order.side == :buy { a > b } else { a < b }
+    else => id.serial < other_id.serial
+  }
+}
+
+// Whether the queue, from one position on, has each of a side's orders once, and in rank order.
+pub spec fn is_queue(book: Book, side: Side, queue: [Remainder], from: Int) -> Bool {
+  0 <= from <= queue.size
+    and (every i in from..queue.size { book.order(queue[i].id)?.side == side })
+    and (every id: OrderId {
+      if book.order(id)?.side == side {
+        any i in from..queue.size { queue[i].id == id }
+      }
+    })
+    and every i in from..queue.size {
+      every j in i + 1..queue.size {
+        queue[i].id != queue[j].id and not is_ahead(book, queue[j].id, queue[i].id)
+      }
+    }
+}
+
+// Whether an order that rests now also rested before, on the same side and at the same limit.
+pub spec fn has_same_terms(before: Book, after: Book, id: OrderId) -> Bool {
+  order = after.order(id) else return true
+  before.order(id) is some(earlier) and earlier.side == order.side and earlier.kind == order.kind
+}
+
+// Whether the order rests on this side, and the price is no worse than its limit.
+pub spec fn may_trade(book: Book, id: OrderId, side: Side, price: Price) -> Bool {
+  order = book.order(id) else return false
+  order.side == side and match order.kind {
+    :market => true
+    :limit(limit) => if side == :buy { price <= limit } else { price >= limit }
+  }
+}
+
+// How much of an order was bought or sold.
+pub spec fn traded(trades: [Trade], id: OrderId) -> Int {
+  trades.sum(trade => if trade.buyer == id or trade.seller == id { trade.quantity } else { 0 })
+}
+
+// How much of an order is among the remainders.
+pub spec fn listed(remainders: [Remainder], id: OrderId) -> Int {
+  remainders.sum(remainder => if remainder.id == id { remainder.order.quantity } else { 0 })
+}
+
+// Whether each trade has a buyer and a seller from the book, whose limits allow the price.
+pub spec fn keeps_limits(book: Book, trades: [Trade], price: Price) -> Bool {
+  every trade in trades {
+    may_trade(book, trade.buyer, :buy, price) and may_trade(book, trade.seller, :sell, price)
+  }
+}
+
+// Whether every order that ranks ahead of one that traded was filled in full.
+pub spec fn keeps_priority(book: Book, trades: [Trade]) -> Bool {
+  every trade in trades {
+    every id: OrderId {
+      if is_ahead(book, id, trade.buyer) or is_ahead(book, id, trade.seller) {
+        traded(trades, id) == book.left_of(id)
+      }
+    }
+  }
+}
+
 pub proof fn levels_are_the_resting_orders(book: Book, side: Side, price: Price) {
   spec orders = book.orders()
   claim book.depth.market.on(side) == resting(orders, side, :market)

@@ -35,7 +35,7 @@ spec fn is_changed_by(before: Depth, after: Depth, order: Order, change: Int) ->
 }
 
 // The same for the quantity that's willing to trade, at each price that the order accepts.
-spec fn is_willing_changed_by(before: Depth, after: Depth, order: Order, change: Int) -> Bool {
+pub spec fn is_willing_changed_by(before: Depth, after: Depth, order: Order, change: Int) -> Bool {
   every side: Side {
     every price: Price {
       after.willing(side, price) - before.willing(side, price)

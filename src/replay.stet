@@ -16,6 +16,10 @@ pub type Replay {
     every other, other_id in @ids { name == other or id != other_id }
   }
 
+  // The names are in the order of their arrival, so a resting order's serial finds its name.
+  claim @ids.size == @book.arrivals()
+  claim every id: OrderId { @book.order(id) is none or @has_name(id) }
+
   // Once a name's order is cancelled, filled or expired, that name never has an order again.
   claim every method {
     every name: Text {
@@ -25,6 +29,10 @@ pub type Replay {
 
 // The resting order that has this name.
 pub spec fn Replay.order(self, name: Text) -> Order? { @book.order(try @ids.get(name)) }
+
+spec fn Replay.has_name(self, id: OrderId) -> Bool {
+  0 <= id.serial < @ids.size and @ids.value_at(id.serial) == id
+}
 
 pub spec fn Replay.is_taken(self, name: Text) -> Bool { @ids.has(name) }
 
@@ -84,8 +92,12 @@ pub fn Replay.apply(edit self, change: Change) {
   }
 }
 
-// The names are kept in the order of their arrival, which an id's serial counts too.
-fn Replay.name_of(self, id: OrderId) -> Str { @ids.key_at(id.serial) }
+fn Replay.name_of(self, id: OrderId) -> Str {
+  proved require @has_name(id)
+  claim @ids.get(result) == id
+
+  @ids.key_at(id.serial)
+}
 
 // Opens the book, and prints the opening price, the trades and what expired.
 pub fn Replay.open(edit self, print: fn(Str)) {
