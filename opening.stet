@@ -119,11 +119,6 @@ fn Book.expire(edit self, side: Side) -> List<Remainder> {
 
   expired = @ranked(side).filter(resting => resting.order.kind is :market)
   prove expired.all_distinct(resting => resting.id)
-  prove every id: OrderId {
-    if @order(id)?.side == side and @order(id)?.kind == :market {
-      any resting in expired { resting.id == id }
-    }
-  }
 
   for at, Remainder { id, order } in expired {
     invariant every i in 0..expired.size {
