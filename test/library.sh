@@ -11,4 +11,4 @@ echo '  may use Random' >> package.stet
 echo 'import exchange/opening_price { Book, Order }' > src/main.stet
 grep -v '^import ' "$project/demo/main.stet" >> src/main.stet
 stet run > out
-echo '200 at 10.10000000' | diff - out
+printf '200 at 10.10000000\ntraded 200\n100 left to buy\n' | diff - out
