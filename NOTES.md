@@ -1,7 +1,7 @@
 # Notes
 
 ## Open questions about the spec
-None.
+- **Does an order keep its place when an amend makes it larger?** Here it doesn't. The ticket that asked for amends counts a lost place against cancelling and entering again, but doesn't say what an increase does. If it kept its place, the added shares would trade before shares that were entered earlier, which rule 12 forbids. So the whole order counts as entered at the amend (rule 17). The other way to keep rule 12 is to send only the added shares to the back, but one order would then have several places in a listing and in the trades.
 
 ## Rules that must always hold
 1. Each level's recorded quantity equals the sum of the resting orders at that level, and a price has a level only while an order rests at it. Being the reference doesn't make it one.
@@ -10,14 +10,17 @@ None.
 4. No price at all would match more than the published one.
 5. What's published is never stale: its volume is what the resting orders would match at its price, and there's a price whenever anything could match.
 6. Nobody whose limit is better than the published price would be left unfilled.
-7. In an order file, `cancel NAME` takes away the order of that name and no other.
+7. In an order file, `cancel NAME` takes away the order of that name and no other, and `amend NAME QUANTITY` changes that order and no other.
 8. When orders arrive on a pipe, all that a line prints is printed before the command waits for the next one.
 9. Every change in an order file gets a price or a refusal, unless the replay has stopped and said where.
-10. No add or cancel takes time for each level in the book, nor for each order at its level. An open or a listing may take time for each resting order, but not for those that have gone.
+10. No add, cancel or amend takes time for each level in the book, nor for each order at its level. An open or a listing may take time for each resting order, but not for those that have gone.
 11. At an open, the quantity bought and the quantity sold each equal the volume published just before, and no order trades at a price worse than its limit.
 12. No share trades while one ahead of it on its side is left unfilled: one at market, at a better limit, or entered earlier on the same terms.
 13. An open loses and invents nothing. Each order's quantity before it equals what traded, plus what expired, plus what still rests.
 14. After an open, no market order rests, and nothing that's left could match.
+15. After an accepted amend, the order has exactly the new quantity left, whatever has already traded. It keeps its id, name, side and price, and no other order's quantity has changed.
+16. An amend is refused, and leaves the book unchanged, if its order is unknown (as in rule 2), cancelled, filled or expired, or if its side's total would pass 9223372036854775807 with the new quantity in place of the old.
+17. An amend to no more than what's left keeps the order's place. An amend to more, even back to a size that it once had, puts it behind every order that's then resting on the same terms. The other orders keep their ranks among themselves.
 
 ## Other rules
 - When tied prices have pressure from both sides, the highest that leaves buyers over and the lowest that leaves sellers over stay in, and nearness to the reference decides between those two.
