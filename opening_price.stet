@@ -35,7 +35,12 @@ pub data OrderId {
   slot: Id<Entry>,  // finds the order quickly
 }
 
-pub data Entry { serial: Int, nonce: Int, order: Order }
+pub data Entry {
+  serial: Int,
+  nonce: Int,
+  turn: Int,  // among orders on the same terms, the lowest turn ranks first
+  order: Order,
+}
 
 pub table Refusal   | message: Str {
   not_resting       | "the order is unknown, or is already cancelled, filled or expired"
@@ -49,6 +54,7 @@ pub type Book {
   pub readonly depth: Depth,
   best: Quote,  // published if anything would match there
   next_serial: Int,
+  next_turn: Int,
 }
   // Each level's recorded quantity equals the sum of the resting orders at that level.
   claim every side: Side {
@@ -63,6 +69,7 @@ pub type Book {
   claim auction.is_exact(@best, @depth)
   claim auction.is_best(@best, @depth, @reference)
   claim every id: OrderId { @order(id) is none or @is_used(id) }
+  claim every id: OrderId { @order(id) is none or @turn_of(id) < @next_turn }
 
   claim every method { @tag == old @tag }
 
@@ -79,7 +86,10 @@ pub spec fn Book.orders(self) -> [Order] { @entries.values.map(entry => entry.or
 // How many orders the book has ever accepted.
 pub spec fn Book.arrivals(self) -> Int { @next_serial }
 
-// Whether `add` can't give out this id, because it's another book's or its turn has passed.
+// The turn of the order that rests under this id.
+pub spec fn Book.turn_of(self, id: OrderId) -> Int { @entries.get(id.slot)?.turn else 0 }
+
+// Whether `add` can't give out this id, because it's another book's or its serial has passed.
 pub spec fn Book.is_used(self, id: OrderId) -> Bool {
   id.book_tag != @tag or id.serial < @next_serial
 }
@@ -92,7 +102,15 @@ pub fn Book.new(reference: Price) -> Book uses Random {
 
   best = Quote { price: reference, demand: 0, supply: 0 }
   tag = clock.random_id(Int.max_value())
-  Book { tag, reference, entries: IdMap.new(), depth: Depth.new(), best, next_serial: 0 }
+  Book {
+    tag,
+    reference,
+    entries: IdMap.new(),
+    depth: Depth.new(),
+    best,
+    next_serial: 0,
+    next_turn: 0,
+  }
 }
 
 // Returns what's left of the order that has this id, or none if it's unknown or has gone.
@@ -118,11 +136,10 @@ pub fn Book.add(edit self, order: Order) -> OrderId fails Refusal uses Random {
   claim if fails { identical(self, old self) } else { @reference == old @reference }
   claim if succeeds { not (old self).is_used(result) and @order(result) == order }
   claim if succeeds { is_one_more(@orders(), (old self).orders(), order) }
-  claim if succeeds {
-    every other: OrderId { other == result or @order(other) == (old self).order(other) }
-  }
+  claim if succeeds { leaves_the_others(old self, self, result) }
 
-  // It arrives after every order that's resting, which is what ranks it behind its equals.
+  // It arrives after every order that's resting, and ranks behind its equals.
+  claim if succeeds { has_last_turn(self, result) }
   claim if succeeds {
     result.serial == (old self).arrivals() and @arrivals() == result.serial + 1
   }
@@ -140,7 +157,9 @@ pub fn Book.add(edit self, order: Order) -> OrderId fails Refusal uses Random {
   serial = @next_serial
   @next_serial += 1
   nonce = clock.random_id(Int.max_value())
-  OrderId { book_tag: @tag, serial, nonce, slot: @entries.add(Entry { serial, nonce, order }) }
+  slot = @entries.add(Entry { serial, nonce, turn: @next_turn, order })
+  @next_turn += 1
+  OrderId { book_tag: @tag, serial, nonce, slot }
 }
 
 pub fn Book.cancel(edit self, id: OrderId) fails Refusal {
@@ -153,7 +172,7 @@ pub fn Book.cancel(edit self, id: OrderId) fails Refusal {
     is_one_more((old self).orders(), @orders(), order)
   }
 
-  claim every other: OrderId { other == id or @order(other) == (old self).order(other) }
+  claim leaves_the_others(old self, self, id)
 
   order = @order(id) else fail Refusal.not_resting
   @reduce(id, order.quantity)
@@ -165,7 +184,7 @@ fn Book.reduce(edit self, id: OrderId, quantity: Quantity) {
   claim @reference == old @reference and @arrivals() == (old self).arrivals()
   claim @left_of(id) == (old self).left_of(id) - quantity
   claim has_same_terms(old self, self, id)
-  claim every other: OrderId { other == id or @order(other) == (old self).order(other) }
+  claim leaves_the_others(old self, self, id)
   claim if (old self).order(id) is some(order) {
     depth_types.is_willing_changed_by(old @depth, @depth, order, -quantity)
       and (quantity < order.quantity or is_one_more((old self).orders(), @orders(), order))

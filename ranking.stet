@@ -4,9 +4,12 @@ part of opening_price
 // An order, with the quantity that's left of it.
 pub data Remainder { id: OrderId, order: Order }
 
+// A resting order, with all that decides its rank.
+data Queued { id: OrderId, order: Order, turn: Int }
+
 // Whether this order would trade before another on its side.
-fn Remainder.ranks_ahead_of(self, other: Remainder) -> Bool {
-  if @order.kind == other.order.kind { return @id.serial < other.id.serial }
+fn Queued.ranks_ahead_of(self, other: Queued) -> Bool {
+  if @order.kind == other.order.kind { return @turn < other.turn }
   :limit(price) = @order.kind else return true
   :limit(other_price) = other.order.kind else return false
   match @order.side {
@@ -16,15 +19,16 @@ fn Remainder.ranks_ahead_of(self, other: Remainder) -> Bool {
 }
 
 // Returns a side's resting orders in rank order: market orders, then the better limits, and the
-// earlier arrival among equals. It sorts them on each call, so adds and cancels keep no queues.
+// earlier turn among equals. It sorts them on each call, so adds and cancels keep no queues.
 pub fn Book.ranked(self, side: Side) -> List<Remainder> {
   claim is_queue(self, side, result, 0)
   claim every resting in result { @order(resting.id) == resting.order }
 
-  var ranked = List<Remainder>()
+  var ranked = List<Queued>()
   for at, entry in @entries.values {
     invariant every resting in ranked {
       @order(resting.id) == resting.order
+        and @turn_of(resting.id) == resting.turn
         and resting.order.side == side
         and @entries.position_of(resting.id.slot) < at
     }
@@ -38,9 +42,9 @@ pub fn Book.ranked(self, side: Side) -> List<Remainder> {
     invariant ranked.all_distinct(resting => resting.id)
 
     if entry.order.side != side { continue }
-    Entry { serial, nonce, order } = entry
+    Entry { serial, nonce, turn, order } = entry
     id = OrderId { book_tag: @tag, serial, nonce, slot: @entries.id_at(at) }
-    ranked.push(Remainder { id, order })
+    ranked.push(Queued { id, order, turn })
   }
 
   spec unsorted = ranked
@@ -48,5 +52,5 @@ pub fn Book.ranked(self, side: Side) -> List<Remainder> {
   ranked.sort_with((a, b) => a.ranks_ahead_of(b))
   proof permutation_has_same_items(ranked, unsorted)
   proof permutation_distinct(ranked, unsorted, resting => resting.id)
-  ranked
+  ranked.map(resting => Remainder { id: resting.id, order: resting.order })
 }

@@ -61,7 +61,7 @@ pub spec fn is_ahead(book: Book, id: OrderId, other_id: OrderId) -> Bool {
     (:market, :limit(_)) => true
     (:limit(_), :market) => false
     (:limit(a), :limit(b)) if a != b => if order.side == :buy { a > b } else { a < b }
-    else => id.serial < other_id.serial
+    else => book.turn_of(id) < book.turn_of(other_id)
   }
 }
 
@@ -81,10 +81,28 @@ pub spec fn is_queue(book: Book, side: Side, queue: [Remainder], from: Int) -> B
     }
 }
 
-// Whether an order that rests now also rested before, on the same side and at the same limit.
+// Whether an order that rests now also rested before, with the same side, limit and turn.
 pub spec fn has_same_terms(before: Book, after: Book, id: OrderId) -> Bool {
   order = after.order(id) else return true
-  before.order(id) is some(earlier) and earlier.side == order.side and earlier.kind == order.kind
+  before.order(id) is some(earlier)
+    and earlier.side == order.side
+    and earlier.kind == order.kind
+    and before.turn_of(id) == after.turn_of(id)
+}
+
+// Whether every order but this one is as it was, and has the turn that it had.
+pub spec fn leaves_the_others(before: Book, after: Book, id: OrderId) -> Bool {
+  every other: OrderId {
+    other == id
+      or (after.order(other) == before.order(other) and has_same_terms(before, after, other))
+  }
+}
+
+// Whether this order's turn comes after that of every other resting order.
+pub spec fn has_last_turn(book: Book, id: OrderId) -> Bool {
+  every other: OrderId {
+    other == id or book.order(other) is none or book.turn_of(other) < book.turn_of(id)
+  }
 }
 
 // Whether the order rests on this side, and the price is no worse than its limit.
