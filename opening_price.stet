@@ -178,6 +178,25 @@ pub fn Book.cancel(edit self, id: OrderId) fails Refusal {
   @reduce(id, order.quantity)
 }
 
+// Sets what's left of a resting order, which keeps its id. It also keeps its place unless it grows.
+// Then it goes behind its equals, or the added shares would trade before some that came earlier.
+pub fn Book.amend(edit self, id: OrderId, quantity: Quantity) fails Refusal {
+  order = @order(id) else fail Refusal.not_resting
+  if quantity < order.quantity {
+    @reduce(id, order.quantity - quantity)
+  } else if quantity > order.quantity {
+    added = Order { ..order, quantity: quantity - order.quantity }
+    if not @depth.has_room_for(added) { fail Refusal.too_much_quantity }
+    @depth.add(added)
+    @best = auction.best_quote(@depth, @reference)
+
+    edit entry = @entries.at(id.slot)
+    entry.order.quantity = quantity
+    entry.turn = @next_turn
+    @next_turn += 1
+  }
+}
+
 // Takes some or all of a resting order's quantity out of the book.
 fn Book.reduce(edit self, id: OrderId, quantity: Quantity) {
   proved require quantity <= @left_of(id)

@@ -221,3 +221,52 @@ test "opening a copy leaves its original as it was" {
   expect what_if.reference == 105 and what_if.order(id) == limit(:buy, 6, 105)
   expect book.reference == 100 and book.order(id) == limit(:buy, 10, 105)
 }
+
+test "an amended order keeps its id, which works in no other book" {
+  var book = Book.new(10), other = Book.new(10)
+  id = book.add(limit(:sell, 8, 10))
+  own = other.add(limit(:sell, 8, 10))
+  book.amend(id, 3)
+  book.amend(id, 20)
+  expect book.order(id) == limit(:sell, 20, 10)
+  expect book.ranked(:sell) == [Remainder { id, order: limit(:sell, 20, 10) }]
+  expect book.depth.levels() == [Level { price: 10, totals: Totals { sell: 20 } }]
+  expect other.amend(id, 1) fails :not_resting
+  expect other.order(own) == limit(:sell, 8, 10)
+  book.cancel(id)
+  expect book.depth.levels().is_empty()
+}
+
+test "an amend keeps an order's place, unless the order grows past what was left" {
+  (quantities, ranks): (List<Int>, List<Int>) = each(
+    ([4], [0, 1, 2]),
+    ([5], [0, 1, 2]),
+    ([6], [1, 0, 2]),
+    ([4, 5], [1, 0, 2]),
+    ([6, 5], [1, 0, 2]),
+  )
+
+  order = Order { side: each(Side.all), quantity: 5, kind: each(Kind.market, Kind.limit(10)) }
+  var book = Book.new(10)
+  var ids = List.filled_by(2, _ => book.add(order))
+  for quantity in quantities { book.amend(ids[0], quantity) }
+  ids.push(book.add(order))
+  expect book.ranked(order.side).map(resting => resting.id) == ranks.map(arrival => ids[arrival])
+}
+
+test "an amend needs room for the new quantity in place of the old, on its own side only" {
+  most = Int.max_value()
+  var book = Book.new(10)
+  first = book.add(limit(:buy, 5, 10))
+  second = book.add(limit(:buy, 1, 10))
+  _ = book.add(limit(:sell, most, 10))
+  before = book.ranked(:buy)
+  expect book.amend(first, most) fails :too_much_quantity
+  expect book.ranked(:buy) == before and book.indicative()?.demand == 6
+  book.amend(first, most - 1)
+  expect book.indicative() == Quote { price: 10, demand: most, supply: most }
+  expect book.amend(second, 2) fails :too_much_quantity
+
+  // A full side still takes an amend that adds nothing.
+  book.amend(first, each(most - 1, 1))
+}

@@ -19,7 +19,7 @@ fn Queued.ranks_ahead_of(self, other: Queued) -> Bool {
 }
 
 // Returns a side's resting orders in rank order: market orders, then the better limits, and the
-// earlier turn among equals. It sorts them on each call, so adds and cancels keep no queues.
+// earlier turn among equals. It sorts them on each call, so changes keep no queues.
 pub fn Book.ranked(self, side: Side) -> List<Remainder> {
   claim is_queue(self, side, result, 0)
   claim every resting in result { @order(resting.id) == resting.order }

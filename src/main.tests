@@ -422,7 +422,7 @@ fn ModelReplay.refusal_of(edit self, line: Line, name_count: Int) -> Text? {
     }
     :cancel(number) => {
       arrival = @names.find(name_of(Int(number) % name_count))
-      if @model.resting.swap_remove(arrival else @names.size) is none {
+      if @model.remove(arrival else @names.size) is none {
         return "the order is unknown, or is already cancelled, filled or expired"
       }
     }

@@ -1,12 +1,30 @@
 // Compares the book with a slow model, which works everything out again from the resting orders.
 import maps
 import random
-import ../opening_price { Book, Opening, OrderId, Remainder, Trade }
+import ../opening_price { Book, Opening, OrderId, Refusal, Remainder, Trade }
 import ./orders { Kind, Order, Price, Side }
 import ./quotes { Quote }
 
-// The resting orders, by the order of their arrival.
+// The resting orders are kept under the numbers of their arrivals, and listed from the longest
+// waiting to the newest.
 pub data Model { reference: Price, resting: Map<Int, Order> = Map() }
+
+// Takes an order away, and leaves the others in their order.
+pub fn Model.remove(edit self, arrival: Int) -> Order? {
+  order = copy try @resting.get(arrival)
+  @resting.retain((other, _) => other != arrival)
+  order
+}
+
+// Amends the order, or returns why that's refused. One that grows is entered again.
+pub fn Model.amend(edit self, arrival: Int, quantity: Int) -> Refusal? {
+  order = copy @resting.get(arrival) else return :not_resting
+  others = @total(order.side, _ => true) - order.quantity
+  if i128(others) + quantity > Int.max_value() { return :too_much_quantity }
+  if quantity > order.quantity { _ = @remove(arrival) }
+  @resting[arrival] = Order { ..order, quantity }
+  none
+}
 
 pub fn Model.total(self, side: Side, is_counted: fn(Kind) -> Bool) -> Int {
   Int(maps.sum(@resting, order => {
@@ -49,7 +67,7 @@ pub fn Model.indicative(self) -> Quote? {
 pub fn Model.ranked(self, side: Side) -> List<Int> {
   prices = if side == :buy { @prices().reversed() } else { @prices() }
   kinds = [Kind.market] + prices.map(price => Kind.limit(price))
-  arrivals = @resting.keys().sorted().filter(arrival => @resting[arrival].side == side)
+  arrivals = @resting.keys().filter(arrival => @resting[arrival].side == side)
   kinds.flat_map(kind => arrivals.filter(arrival => @resting[arrival].kind == kind))
 }
 
@@ -74,7 +92,7 @@ pub fn Model.open(edit self) -> ModelOpening {
       due -= quantity
       for arrival in [buyer, seller] {
         if @resting[arrival].quantity == quantity {
-          @resting.swap_remove(arrival)
+          _ = @remove(arrival)
         } else {
           @resting[arrival].quantity -= quantity
         }
@@ -82,7 +100,7 @@ pub fn Model.open(edit self) -> ModelOpening {
     }
   }
 
-  for arrival in @resting.keys().sorted() {
+  for arrival in @resting.keys() {
     if @resting[arrival].kind is :market { opening.expired.push((arrival, @resting[arrival])) }
   }
 
@@ -93,7 +111,7 @@ pub fn Model.open(edit self) -> ModelOpening {
 // Few prices and small quantities make ties common.
 type Tick = Int where -3 <= it <= 4
 type Lots = Int where 1 <= it <= 3
-type Step = limit(Side, Lots, Tick) | market(Side, Lots) | cancel(u8) | open
+type Step = limit(Side, Lots, Tick) | market(Side, Lots) | cancel(u8) | amend(u8, Lots) | open
 
 fn check(steps: [Step], reference: Price) {
   var book = Book.new(reference), model = Model { reference }, ids = List<OrderId>()
@@ -104,6 +122,7 @@ fn check(steps: [Step], reference: Price) {
       :market(side, quantity) =>
         add(edit book, edit model, edit ids, Order { side, quantity, kind: :market })
       :cancel(choice) => cancel(edit book, edit model, ids, choice)
+      :amend(choice, quantity) => amend(edit book, edit model, ids, choice, quantity)
       :open => open(edit book, edit model, ids)
     }
 
@@ -119,11 +138,26 @@ fn add(edit book: Book, edit model: Model, edit ids: List<OrderId>, order: Order
 fn cancel(edit book: Book, edit model: Model, ids: [OrderId], choice: u8) {
   if ids.is_empty() { return }
   arrival = Int(choice) % ids.size
-  if model.resting.swap_remove(arrival) is none {
+  if model.remove(arrival) is none {
     expect book.cancel(ids[arrival]) fails :not_resting
   } else {
     book.cancel(ids[arrival])
   }
+}
+
+fn amend(edit book: Book, edit model: Model, ids: [OrderId], choice: u8, quantity: Int) {
+  if ids.is_empty() { return }
+  arrival = Int(choice) % ids.size
+  if model.amend(arrival, quantity) is some(reason) {
+    book.amend(ids[arrival], quantity) catch refusal {
+      expect refusal == reason
+      return
+    }
+
+    panic("the amend wasn't refused")
+  }
+
+  book.amend(ids[arrival], quantity)
 }
 
 fn open(edit book: Book, edit model: Model, ids: [OrderId]) {
@@ -161,6 +195,7 @@ test "the book agrees with the model after every step" (steps: List<Step>, refer
 // Generated lists are mostly short, and seldom empty a book that was once full.
 test "they agree over a long auction, in which every order is cancelled in the end" {
   opens_every = each(25, 1000)
+  has_amends = each(false, true)
   var rng = random.new(each(0..10)), steps = List<Step>()
   for count in 1..=150 {
     side = Side.all[rng.below(2)]
@@ -170,6 +205,7 @@ test "they agree over a long auction, in which every order is cancelled in the e
       else => :cancel(u8(rng.below(256)))
     })
 
+    if has_amends { steps.push(:amend(u8(rng.below(256)), 1 + rng.below(3))) }
     if count % opens_every == 0 { steps.push(:open) }
   }
 
@@ -178,9 +214,14 @@ test "they agree over a long auction, in which every order is cancelled in the e
 }
 
 // Several books, some of them copies, and any id may be tried on any of them.
-type FamilyStep = new | copy_of(book: u8) | add(book: u8) | cancel(book: u8, id: u8)
+type FamilyStep =
+  | new
+  | copy_of(book: u8)
+  | add(book: u8)
+  | cancel(book: u8, id: u8)
+  | amend(book: u8, id: u8, Lots)
 
-test "an id cancels the order that it was given for, in the books that have it, and no other" (
+test "an id cancels or amends its own order, in the books that have it, and no other" (
   steps: List<FamilyStep>,
 ) {
   var books: List<Book> = [Book.new(10)], models: List<Model> = [Model { reference: 10 }]
@@ -204,6 +245,10 @@ test "an id cancels the order that it was given for, in the books that have it, 
       :cancel(book, id) => {
         at = Int(book) % books.size
         cancel(edit books[at], edit models[at], ids, id)
+      }
+      :amend(book, id, quantity) => {
+        at = Int(book) % books.size
+        amend(edit books[at], edit models[at], ids, id, quantity)
       }
     }
 
