@@ -14,8 +14,9 @@ import ./orders { Price }
 import ./replay { NameTaken, Replay }
 
 // Replays an order file, and prints the indicative opening price after each change. Each line is
-// "buy NAME QUANTITY PRICE", "sell NAME QUANTITY PRICE" or "cancel NAME". A PRICE may be "market".
-// The line "open" opens the auction and prints its trades, and "orders" lists the resting orders.
+// "buy NAME QUANTITY PRICE", "sell NAME QUANTITY PRICE", "amend NAME QUANTITY" or "cancel NAME".
+// A PRICE may be "market". The line "open" opens the auction and prints its trades, and "orders"
+// lists the resting orders.
 data Options {
   file: cli.FileOrDash?,  // the order file, or else standard input
   reference: Reference,   // a candidate price, such as the previous close, which breaks ties

@@ -2,15 +2,18 @@
 import ./orders { Kind, Order, Price, Quantity, Side }
 
 // The file chooses a name for each order, which is any word.
-pub type Change = add(name: Text, order: Order) | cancel(name: Text)
+pub type Change =
+  | add(name: Text, order: Order)
+  | cancel(name: Text)
+  | amend(name: Text, quantity: Quantity)
 
 pub type Command = change(Change) | open | orders
 
 // What `Price.read` accepts, for any message that refuses a price.
 pub const price_form = "a number with at most 8 decimal places and within 92233720368 of 0"
 
-const forms =
-  "buy or sell with a name, a quantity and a price, cancel with a name, or open or orders alone"
+const forms = "buy or sell with a name, a quantity and a price, amend with a name and a quantity, "
+  + "cancel with a name, or open or orders alone"
 
 pub table Mistake | message: Str {
   not_utf8        | "the line isn't UTF-8"
@@ -31,6 +34,8 @@ pub fn parse_line(line: [u8]) -> Command? {
     ["open"] => :open
     ["orders"] => :orders
     ["cancel", name] => :change(:cancel(name))
+    ["amend", name, quantity] =>
+      :change(:amend(name, parse_quantity(quantity) else fail Mistake.bad_quantity))
     [side, name, quantity, price] => :change(:add(name, parse_order(side, quantity, price)))
     else => fail Mistake.bad_form
   }

@@ -5,6 +5,7 @@ expect parse_line("  sell\ts1  7 market ")
   == :change(:add("s1", Order { side: :sell, quantity: 7, kind: :market }))
 
 expect parse_line("cancel b1") == :change(:cancel("b1"))
+expect parse_line("amend b1 7") == :change(:amend("b1", 7))
 expect parse_line("open") == :open
 expect parse_line(" orders ") == :orders
 
@@ -23,6 +24,7 @@ test "each kind of mistake is named" {
   expect parse_line(
     each("cancel", "cancel a b", "buy a 1", "buy a 1 2 3", "hold a 1 2")
   ) fails :bad_form
+  expect parse_line(each("amend", "amend a", "amend a 5 10", "amend a 5 10 1")) fails :bad_form
 }
 
 test "a carriage return is a mistake inside a line, but not at either end" {
@@ -33,6 +35,7 @@ test "a carriage return is a mistake inside a line, but not at either end" {
 test "a quantity is a whole number that's at least 1, and fits" {
   quantity = each("0", "-1", "1.5", "many", "9223372036854775808")
   expect parse_line("buy a {quantity} 10") fails :bad_quantity
+  expect parse_line("amend a {quantity}") fails :bad_quantity
 }
 
 test "a price is never rounded or cut down" {

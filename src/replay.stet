@@ -89,6 +89,7 @@ pub fn Replay.apply(edit self, change: Change) {
       @ids[name] = id
     }
     :cancel(name) => @book.cancel(@ids.get(name) else fail Refusal.not_resting)
+    :amend(name, quantity) => @book.amend(@ids.get(name) else fail Refusal.not_resting, quantity)
   }
 }
 

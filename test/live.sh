@@ -27,6 +27,7 @@ converse() {
   exchange 'buy d 1 10\n' '7: price 10 volume 1 imbalance 4 sell'
   exchange 'open\n' '8: open price 10 volume 1' '8: trade d c 1' '8: expired c 1' '8: no price'
   exchange 'orders\n' '9: sell b 3 10'
+  exchange 'amend b 4\n' '10: no price'
   exec 4>&-
 
   code=0
