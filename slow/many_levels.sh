@@ -1,6 +1,6 @@
 #!/bin/sh
 # Replays files in which a change could take time for every level, or for every order at its level. Set
-# PROGRAM to the full path of an optimized build, which takes about a second for each.
+# PROGRAM to the full path of an optimized build, which takes a few seconds at most for each.
 set -eu
 
 folder=$(mktemp -d)
@@ -34,3 +34,15 @@ awk 'BEGIN {
   for (i = 1; i < 500000; i++) print "cancel b" i * 7919 % 500000
 }' > orders
 expect_quick 'cancels from all over one long queue' '1000000: price 1 volume 1 imbalance 9 sell'
+
+# Every order grows and then shrinks. In one queue, the last to grow is then listed last.
+for levels in 1 500000; do
+  awk -v levels="$levels" 'BEGIN {
+    for (i = 0; i < 500000; i++) print "buy b" i, 1, 1 + i % levels
+    for (i = 0; i < 500000; i++) print "amend b" i * 7919 % 500000, 3
+    for (i = 0; i < 500000; i++) print "amend b" i, 2
+    print "orders"
+  }' > orders
+  if [ "$levels" = 1 ]; then last=b492081; else last=b0; fi
+  expect_quick "amends on $levels levels" "1500001: buy $last 2 1"
+done
