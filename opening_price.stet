@@ -181,6 +181,34 @@ pub fn Book.cancel(edit self, id: OrderId) fails Refusal {
 // Sets what's left of a resting order, which keeps its id. It also keeps its place unless it grows.
 // Then it goes behind its equals, or the added shares would trade before some that came earlier.
 pub fn Book.amend(edit self, id: OrderId, quantity: Quantity) fails Refusal {
+  spec before = old self
+  claim if before.order(id) is some(order) {
+    amended = Order { ..order, quantity }
+    if fits_in_place_of(before.orders(), order, quantity) {
+      succeeds and @order(id) == amended and is_replaced(before.orders(), @orders(), order, amended)
+    } else {
+      fails Refusal.too_much_quantity
+    }
+  } else {
+    fails Refusal.not_resting
+  }
+
+  claim if fails { identical(self, before) }
+  claim @reference == before.reference and @arrivals() == before.arrivals()
+  claim leaves_the_others(before, self, id)
+  claim if succeeds and quantity > before.left_of(id) {
+    has_last_turn(self, id)
+  } else {
+    has_same_terms(before, self, id)
+  }
+
+  // Nobody who waits on the same terms finds more shares ahead of them than before.
+  claim every other: OrderId {
+    if @order(other)?.kind == @order(id)?.kind and is_ahead(self, id, other) {
+      is_ahead(before, id, other) and @left_of(id) <= before.left_of(id)
+    }
+  }
+
   order = @order(id) else fail Refusal.not_resting
   if quantity < order.quantity {
     @reduce(id, order.quantity - quantity)
@@ -194,6 +222,10 @@ pub fn Book.amend(edit self, id: OrderId, quantity: Quantity) fails Refusal {
     entry.order.quantity = quantity
     entry.turn = @next_turn
     @next_turn += 1
+
+    spec at = before.entries.position_of(id.slot)
+    prove order == before.orders()[at]
+      and @orders() == before.orders().with_item_at(at, Order { ..order, quantity })
   }
 }
 
@@ -206,7 +238,11 @@ fn Book.reduce(edit self, id: OrderId, quantity: Quantity) {
   claim leaves_the_others(old self, self, id)
   claim if (old self).order(id) is some(order) {
     depth_types.is_willing_changed_by(old @depth, @depth, order, -quantity)
-      and (quantity < order.quantity or is_one_more((old self).orders(), @orders(), order))
+      and if @order(id) is some(left) {
+        is_replaced((old self).orders(), @orders(), order, left)
+      } else {
+        is_one_more((old self).orders(), @orders(), order)
+      }
   }
 
   order = @entries.at(id.slot).order

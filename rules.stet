@@ -14,10 +14,23 @@ pub spec fn fits(orders: [Order], order: Order) -> Bool {
   side_total(orders, order.side) + order.quantity <= Int.max_value()
 }
 
+// Whether a resting order's side would still add up to an Int, if it had this quantity instead.
+pub spec fn fits_in_place_of(orders: [Order], order: Order, quantity: Int) -> Bool {
+  side_total(orders, order.side) - order.quantity + quantity <= Int.max_value()
+}
+
 // Whether `more` has the orders of `fewer`, and `order`, and no others.
 pub spec fn is_one_more(more: [Order], fewer: [Order], order: Order) -> Bool {
   every counted: Order {
     more.count_of(counted) == fewer.count_of(counted) + Int(counted == order)
+  }
+}
+
+// Whether `after` has the orders of `before`, but with `added` in place of `removed`.
+pub spec fn is_replaced(before: [Order], after: [Order], removed: Order, added: Order) -> Bool {
+  every counted: Order {
+    after.count_of(counted)
+      == before.count_of(counted) - Int(counted == removed) + Int(counted == added)
   }
 }
 

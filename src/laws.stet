@@ -3,9 +3,9 @@
 must be proved
 
 import ../opening_price { Book, OrderId }
-import ./orders { Order }
+import ./orders { Order, Quantity }
 
-pub type Step = add(Order) | cancel(OrderId) | open
+pub type Step = add(Order) | cancel(OrderId) | amend(OrderId, Quantity) | open
 
 // A second cancel is refused, however many orders have come and gone since the first.
 pub fn cancel_is_final(edit book: Book, id: OrderId, later: [Step]) -> Bool {
@@ -18,6 +18,7 @@ pub fn cancel_is_final(edit book: Book, id: OrderId, later: [Step]) -> Bool {
     match step {
       :add(order) => if (book.add(order) catch _ { continue }) == id { return false }
       :cancel(other) => book.cancel(other) catch _ { continue }
+      :amend(other, quantity) => book.amend(other, quantity) catch _ { continue }
       :open => _ = book.open()
     }
   }

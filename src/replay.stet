@@ -1,5 +1,7 @@
 // Applies an order file's lines to a book, and words what comes of them.
-import ../opening_price { Book, OrderId, Refusal, Remainder, Trade, fits, is_one_more }
+import ../opening_price {
+  Book, OrderId, Refusal, Remainder, Trade, fits, fits_in_place_of, is_one_more, is_replaced,
+}
 import ./order_file { Change }
 import ./orders { Order, Price, Side }
 import ./quotes { Quote }
@@ -77,6 +79,23 @@ pub fn Replay.apply(edit self, change: Change) {
         and @is_gone(name)
         and is_one_more((old @book).orders(), @book.orders(), order)
         and changes_only(old self, self, name)
+    } else {
+      fails Refusal.not_resting
+    }
+  }
+
+  // An amend sets the quantity of the order of that name, and changes no other.
+  claim if change is :amend(name, quantity) {
+    if (old self).order(name) is some(order) {
+      amended = Order { ..order, quantity }
+      if fits_in_place_of((old @book).orders(), order, quantity) {
+        succeeds
+          and @order(name) == amended
+          and is_replaced((old @book).orders(), @book.orders(), order, amended)
+          and changes_only(old self, self, name)
+      } else {
+        fails Refusal.too_much_quantity
+      }
     } else {
       fails Refusal.not_resting
     }
