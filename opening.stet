@@ -67,7 +67,11 @@ fn Book.trade(edit self, quote: Quote) -> List<Trade> {
   while done < quote.volume() {
     invariant done == trades.sum(trade => trade.quantity) and 0 <= done <= quote.volume()
     invariant is_queue(self, :buy, buys, next_buy) and is_queue(self, :sell, sells, next_sell)
+
+    // The trades so far are within their limits.
     invariant keeps_limits(before, trades, quote.price)
+
+    // Whatever ranked ahead of an order that has traded is gone.
     invariant every trade in trades {
       every id: OrderId {
         if is_ahead(before, id, trade.buyer) or is_ahead(before, id, trade.seller) {
@@ -77,6 +81,8 @@ fn Book.trade(edit self, quote: Quote) -> List<Trade> {
     }
 
     invariant every id: OrderId { before.left_of(id) == traded(trades, id) + @left_of(id) }
+
+    // No order's terms or turn have changed, so the ranks are still those from before the open.
     invariant only_shrinks(before, self)
     invariant is_taken_from_the_top(before, self, done)
 
