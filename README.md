@@ -13,9 +13,14 @@ The reference competes wherever it lies, and has no other advantage. It doesn't 
 Volume comes first, so a far-off order that adds any still sets the price. If 1,000 are bought and 1,100 sold at market, with a reference of 100, a buy of 1 at 0.01 opens them all at 0.01.
 
 ## The open
-On each side, market orders rank first, then better limits, and then earlier arrivals. The book opens at the published price, for the published volume. The first-ranked buy and sell trade the smaller of what each has left, and so on down both sides until that volume is done. If there's no price, nothing trades.
+On each side, market orders rank first, then better limits, and then earlier arrivals. An order that an amend made larger counts as arriving at that amend. The book opens at the published price, for the published volume. The first-ranked buy and sell trade the smaller of what each has left, and so on down both sides until that volume is done. If there's no price, nothing trades.
 
-A filled order is gone, and a partly filled limit order rests with what's left, under its id, name and rank. What's left of any market order expires, even if nothing traded. If anything traded, the opening price becomes the reference. The book goes on taking orders and cancels, and can be opened again.
+A filled order is gone, and a partly filled limit order rests with what's left, under its id, name and rank. What's left of any market order expires, even if nothing traded. If anything traded, the opening price becomes the reference. The book goes on taking orders, amends and cancels, and can be opened again.
+
+## Amends
+An amend sets what's left of a resting order, limit or market, to a new quantity, whatever has already traded. The order keeps its id, name, side and price. It also keeps its place if the quantity is smaller or the same. If it's larger, the whole order goes behind the others on the same terms, so that added shares never trade before ones that were entered earlier.
+
+An amend is refused if the order isn't resting, or if its side's total would pass 2^63 - 1 with the new quantity in place of the old.
 
 ## The command
     stet build
@@ -51,6 +56,8 @@ Two more lines are each a single word. `open` opens the book, and prints the pri
     9: no price
     10: buy di 100 10.05
 
+The line `amend NAME QUANTITY`, as in `amend di 80`, amends an order. It prints what's then published, as any other change does.
+
 A name is any word, and a quantity is a whole number from 1. A price has up to 8 decimal places, and is within about 92 billion of zero. Blank lines and lines that begin with `#` are skipped. Lines end with LF or CR LF, and one with a CR inside it can't be read. A last line with no ending is taken as it stands, since the input can't show that it was cut short. So a feed that stops partway through `sell b 5 10.05` may leave a sell at 1.
 
 A refused change is reported on standard error, the replay goes on, and the exit code is 1. A line that can't be read stops the replay with 2, as does a wrong option or a missing file.
@@ -70,21 +77,23 @@ Add it to your project with `stet add DIR exchange/opening_price`, where DIR is 
       book.cancel(bid)
     }
 
-`add` and `cancel` fail with a `Refusal`, `book.order(id)` finds what's left of a resting order, and `book.left_of(id)` gives just its quantity, or 0. A quote also has `imbalance()` and `pressure()`. `book.depth.levels()` lists the levels from the lowest price up, and `book.depth.market` has the market orders' totals.
+`book.amend(id, quantity)` amends an order. `add`, `amend` and `cancel` fail with a `Refusal`. `book.order(id)` finds what's left of a resting order, and `book.left_of(id)` gives just its quantity, or 0. A quote also has `imbalance()` and `pressure()`. `book.depth.levels()` lists the levels from the lowest price up, and `book.depth.market` has the market orders' totals.
 
 `book.open()` returns an `Opening`. Its `quote` has the price and volume, or is none, its `trades` each have a `buyer`, a `seller` and a `quantity`, and `expired` has what was left of the market orders. That and `book.ranked(side)` are lists of `Remainder`, which is an order's `id` and the `order` with its remaining quantity.
 
 A book refuses another book's ids, which it tells from its own by a 63-bit tag that `Book.new` draws at random. A copy of a book keeps that tag, and so knows the earlier ids. Each `add` draws another 63 bits for its id, so the original and the copy refuse each other's later ids.
 
-An add or a cancel takes time in proportion to the logarithm of the number of levels. Replaying a million changes took a little over a second with 2,000 levels, and 4 to 5 seconds and 300 MB when nearly every order had a price of its own. An open or a listing sorts the resting orders. With a million at as many prices, an open took under 2 seconds and 100 MB more, and a listing less than that.
+An add, an amend or a cancel takes time in proportion to the logarithm of the number of levels. Replaying a million changes took a little over a second with 2,000 levels, and 4 to 5 seconds and 300 MB when nearly every order had a price of its own. An open or a listing sorts the resting orders. With a million at as many prices, an open took under 2 seconds and 100 MB more, and a listing less than that.
 
 ## What's proved
-These hold for every book, after any adds, cancels and opens. The claims are in opening_price.stet, opening.stet, ranking.stet, rules.stet, src/laws.stet and src/replay.stet, and the tree's are in src/level_tree.stet.
+These hold for every book, after any adds, amends, cancels and opens. The claims are in opening_price.stet, opening.stet, ranking.stet, rules.stet, src/laws.stet and src/replay.stet, and the tree's are in src/level_tree.stet.
 - Each level's recorded quantity equals the sum of the resting orders at that level, and so do the market orders' totals. A price has a level exactly when an order rests there.
 - A cancel is refused exactly when its order isn't resting, and then the book is unchanged. An add is refused exactly when its side's total would pass 2^63 - 1, and then too the book is unchanged. An accepted one adds or takes away just its own order, among those that the levels and the price are worked out from.
+- An amend is refused exactly when its order isn't resting, or its side's total would pass 2^63 - 1 with the new quantity in place of the old, and then the book is unchanged. After an accepted one, the same id finds the order with exactly the new quantity, on its side and at its price, and no other order has changed.
+- An amended order keeps its rank unless it grows, and then it ranks behind all the others on the same terms. So no amend puts more shares ahead of another order on those terms. No add, amend or cancel reorders the other orders.
 - The id of an order that was cancelled, filled or expired is never given out again, so a cancel of it is refused however many orders come and go in between.
 - An id from a book with another tag is refused, and changes nothing. The rest depends on random numbers, and is only tested, as listed below.
-- In a replay, `cancel NAME` is accepted exactly when an order of that name is resting, and takes away that order and no other. Once a name's order has gone, the name never has one again. An id in a trade, an expiry or a listing is turned back into its own order's name. An add is accepted exactly when its name is new and its side has room.
+- In a replay, `cancel NAME` is accepted exactly when an order of that name is resting, and takes away that order and no other. `amend NAME QUANTITY` is accepted exactly when that order is resting and its side has room, and sets that order's quantity and no other's. Once a name's order has gone, the name never has one again. An id in a trade, an expiry or a listing is turned back into its own order's name. An add is accepted exactly when its name is new and its side has room.
 - The published price is the reference or a resting order's limit, and it beats every other of those prices by the four rules above. Its volume, imbalance and pressure are those of the orders that are resting now.
 - The price only leaves the reference to match more, to leave less over, or to follow the side that would be left over at the reference.
 - No price matches more volume, even one that's not in the book. So there's a published price whenever anything could match.
@@ -92,16 +101,16 @@ These hold for every book, after any adds, cancels and opens. The claims are in 
 - A side's listing has each of its resting orders once, with what's left of it, in rank order. A new order counts as arriving after all that are resting.
 - An open gives the price and volume that were published just before. Its trades add up to that volume, and each is between a resting buy and a resting sell whose limits allow that price.
 - If any of an order trades, every order that ranked ahead of it is filled in full.
-- Each order's quantity before an open equals what traded, plus what expired, plus what still rests. Only market orders expire, and none is left. What rests keeps its id, side and limit, and so its rank.
+- Each order's quantity before an open equals what traded, plus what expired, plus what still rests. Only market orders expire, and none is left. What rests keeps its id, side, limit and rank.
 - After an open there's no price. The reference is the opening price if anything traded, and otherwise stays.
 - The tree that holds the levels stays balanced, whatever order they come and go in. How long a change takes is only tested.
-- No sum of quantities or difference of prices overflows, and no index is out of range. Two counters, of a book's orders and of a file's lines, are checked at run time instead, and would panic at 2^63.
+- No sum of quantities or difference of prices overflows, and no index is out of range. Three counters, of a book's orders, of the turns that rank them and of a file's lines, are checked at run time instead, and would panic at 2^63.
 
 ## What's only tested
 - Reading the order file, handing its changes to the replay, the printed lines and the exit codes.
 - Which buyer an open pairs with which seller, and the order in which it lists trades and expiries. How much each order trades follows from what's proved.
 - That `Book.new` gives each book a different tag, and that a book and its copy refuse each other's later ids. Each fails by chance once in 2^63 pairs.
 - That prices, opens and listings come out as their lines arrive on a pipe (test/live.sh).
-- That an add or a cancel takes about as long with many levels as with few (test/scaling.sh), and that large books are listed and opened quickly (test/large_open.sh).
+- That an add, an amend or a cancel takes about as long with many levels as with few, and an amend about as long in a long queue as in a short one (test/scaling.sh), and that large books are listed and opened quickly (test/large_open.sh).
 
-The tests also compare the book with a slow model after every step, and all that the command prints with that model, on drawn order files. slow/million.sh replays a million changes, slow/many_levels.sh times books with very many levels or one very long queue, and slow/million_open.sh lists and opens a million orders.
+The tests also compare the book with a slow model after every step, and all that the command prints with that model, on drawn order files. slow/million.sh replays a million changes, slow/many_levels.sh times adds, amends and cancels in books with very many levels or one very long queue, and slow/million_open.sh lists and opens a million orders.
