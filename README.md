@@ -87,27 +87,45 @@ An add, an amend or a cancel takes time in proportion to the logarithm of the nu
 
 ## What's proved
 These hold for every book, after any adds, amends, cancels and opens. The claims are in opening_price.stet, opening.stet, ranking.stet, rules.stet, src/laws.stet and src/replay.stet, and the tree's are in src/level_tree.stet.
+
+**Orders and levels**
 - Each level's recorded quantity equals the sum of the resting orders at that level, and so do the market orders' totals. A price has a level exactly when an order rests there.
-- A cancel is refused exactly when its order isn't resting, and then the book is unchanged. An add is refused exactly when its side's total would pass 2^63 - 1, and then too the book is unchanged. An accepted one adds or takes away just its own order, among those that the levels and the price are worked out from.
-- An amend is refused exactly when its order isn't resting, or its side's total would pass 2^63 - 1 with the new quantity in place of the old, and then the book is unchanged. After an accepted one, the same id finds the order with exactly the new quantity, on its side and at its price, and no other order has changed.
-- An amended order keeps its rank unless it grows, and then it ranks behind all the others on the same terms. So no amend puts more shares ahead of another order on those terms. No add, amend or cancel reorders the other orders.
+- An add is refused exactly when its side's total would pass 2^63 - 1. A cancel is refused exactly when its order isn't resting. An amend is refused exactly when its order isn't resting, or its side's total would pass 2^63 - 1 with the new quantity in place of the old.
+- A refused change leaves the book unchanged. An accepted one adds, takes away or amends its own order, and no other.
+- After an amend, the same id finds the order with exactly the new quantity, on its side and at its price.
 - The id of an order that was cancelled, filled or expired is never given out again, so a cancel of it is refused however many orders come and go in between.
-- An id from a book with another tag is refused, and changes nothing. The rest depends on random numbers, and is only tested, as listed below.
-- In a replay, `cancel NAME` is accepted exactly when an order of that name is resting, and takes away that order and no other. `amend NAME QUANTITY` is accepted exactly when that order is resting and its side has room, and sets that order's quantity and no other's. Once a name's order has gone, the name never has one again. An id in a trade, an expiry or a listing is turned back into its own order's name. An add is accepted exactly when its name is new and its side has room.
+- A book refuses the ids of another book, as long as the two drew different random tags.
+
+**The price**
 - The published price is the reference or a resting order's limit, and it beats every other of those prices by the four rules above. Its volume, imbalance and pressure are those of the orders that are resting now.
 - The price only leaves the reference to match more, to leave less over, or to follow the side that would be left over at the reference.
 - No price matches more volume, even one that's not in the book. So there's a published price whenever anything could match.
 - The published volume is enough to fill every order whose limit is better than the published price, even if the market orders on its side go first. Market orders can still be left over, when the other side has too little.
-- A side's listing has each of its resting orders once, with what's left of it, in rank order. A new order counts as arriving after all that are resting.
+
+**Ranks**
+- A side's listing has each of its resting orders once, with what's left of it, in rank order.
+- A new order ranks behind all the others on the same terms, which are its side and its price. So does one that an amend makes larger, and any other amended order keeps its rank. So no amend puts more shares ahead of another order on those terms.
+- No add, amend or cancel reorders the other orders.
+
+**The open**
 - An open gives the price and volume that were published just before. Its trades add up to that volume, and each is between a resting buy and a resting sell whose limits allow that price.
 - If any of an order trades, every order that ranked ahead of it is filled in full.
 - Each order's quantity before an open equals what traded, plus what expired, plus what still rests. Only market orders expire, and none is left. What rests keeps its id, side, limit and rank.
 - After an open there's no price. The reference is the opening price if anything traded, and otherwise stays.
-- The tree that holds the levels stays balanced, whatever order they come and go in. How long a change takes is only tested.
+
+**Names in an order file**
+- An add is accepted exactly when its name is new and its side has room. Once a name's order has gone, the name never has one again.
+- `cancel NAME` is accepted exactly when an order of that name is resting, and takes away that order and no other.
+- `amend NAME QUANTITY` is accepted exactly when that order is resting and its side has room, and sets that order's quantity and no other's.
+- The name that's looked up for a trade, an expiry or a listing is that order's own.
+
+**Balance and overflow**
+- The tree that holds the levels stays balanced, whatever order they come and go in.
 - No sum of quantities or difference of prices overflows, and no index is out of range. Three counters, of a book's orders, of the turns that rank them and of a file's lines, are checked at run time instead, and would panic at 2^63.
 
 ## What's only tested
 - Reading the order file, handing its changes to the replay, the printed lines and the exit codes.
+- That the command's lines give the same ranks, opens and listings as the library's calls. The rules on ranks and the open are proved for those calls.
 - Which buyer an open pairs with which seller, and the order in which it lists trades and expiries. How much each order trades follows from what's proved.
 - That `Book.new` gives each book a different tag, and that a book and its copy refuse each other's later ids. Each fails by chance once in 2^63 pairs.
 - That prices, opens and listings come out as their lines arrive on a pipe (test/live.sh).
