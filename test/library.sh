@@ -1,5 +1,5 @@
 #!/bin/sh
-# Adds the library to another project, as a vendor would, and runs the demo there.
+# Adds the library to another project, as README.md tells a vendor to, and releases the demo there.
 set -eu
 
 project=$(cd "$(dirname "$0")/.." && pwd)
@@ -10,5 +10,8 @@ echo '  may use Random' >> package.stet
 
 echo 'import exchange/opening_price { Book, Order }' > src/main.stet
 grep -v '^import ' "$project/demo/main.stet" >> src/main.stet
-stet run > out
-printf '200 at 10.10000000\ntraded 200\n100 left to buy\n' | diff - out
+stet run > printed
+printf '200 at 10.10000000\ntraded 200\n100 left to buy\n' | diff - printed
+
+stet release
+out/main | diff - printed
