@@ -21,6 +21,7 @@
 15. After an accepted amend, the order has exactly the new quantity left, whatever has already traded. It keeps its id, name, side and price, and no other order's quantity has changed.
 16. An amend is refused, and leaves the book unchanged, if its order is unknown (as in rule 2), cancelled, filled or expired, or if its side's total would pass 9223372036854775807 with the new quantity in place of the old.
 17. An amend to no more than what's left keeps the order's place. An amend to more, even back to a size that it once had, puts it behind every order that's then resting on the same terms. The other orders keep their ranks among themselves.
+18. A project that adds the library as README.md says can be proved and released, whichever of its calls it makes.
 
 ## Other rules
 - When tied prices have pressure from both sides, the highest that leaves buyers over and the lowest that leaves sellers over stay in, and nearness to the reference decides between those two.

@@ -77,6 +77,8 @@ Add it to your project with `stet add DIR exchange/opening_price`, where DIR is 
       book.cancel(bid)
     }
 
+Your project's `stet prove` and `stet release` prove the library's claims that it relies on, and need nothing more from you.
+
 `book.amend(id, quantity)` amends an order. `add`, `amend` and `cancel` fail with a `Refusal`. `book.order(id)` finds what's left of a resting order, and `book.left_of(id)` gives just its quantity, or 0. A quote also has `imbalance()` and `pressure()`. `book.depth.levels()` lists the levels from the lowest price up, and `book.depth.market` has the market orders' totals.
 
 `book.open()` returns an `Opening`. Its `quote` has the price and volume, or is none, its `trades` each have a `buyer`, a `seller` and a `quantity`, and `expired` has what was left of the market orders. That and `book.ranked(side)` are lists of `Remainder`, which is an order's `id` and the `order` with its remaining quantity.
@@ -128,7 +130,8 @@ These hold for every book, after any adds, amends, cancels and opens. The claims
 - That the command's lines give the same ranks, opens and listings as the library's calls. The rules on ranks and the open are proved for those calls.
 - Which buyer an open pairs with which seller, and the order in which it lists trades and expiries. How much each order trades follows from what's proved.
 - That `Book.new` gives each book a different tag, and that a book and its copy refuse each other's later ids. Each fails by chance once in 2^63 pairs.
+- That a project that adds the library can be proved and released (test/library.sh and test/library_callers.sh).
 - That prices, opens and listings come out as their lines arrive on a pipe (test/live.sh).
 - That an add, an amend or a cancel takes about as long with many levels as with few, and an amend about as long in a long queue as in a short one (test/scaling.sh), and that large books are listed and opened quickly (test/large_open.sh).
 
-The tests also compare the book with a slow model after every step, and all that the command prints with that model, on drawn order files. slow/million.sh replays a million changes, slow/many_levels.sh times adds, amends and cancels in books with very many levels or one very long queue, and slow/million_open.sh lists and opens a million orders.
+The tests also compare the book with a slow model after every step, and all that the command prints with that model, on drawn order files. slow/million.sh replays a million changes, slow/many_levels.sh times adds, amends and cancels in books with very many levels or one very long queue, slow/million_open.sh lists and opens a million orders, and slow/library_callers.sh releases a project for each of the library's calls.

@@ -41,6 +41,7 @@ pub fn Book.open(edit self) -> Opening {
     @set_reference(published.price)
   }
 
+  prove @reference == (quote?.price else before.reference)
   prove every price: Price {
     min(@depth.willing(:buy, price), @depth.willing(:sell, price)) == 0
   } by {

@@ -2,7 +2,7 @@
 // Orders rest in it until they're cancelled, or until an open fills them or has them expire.
 pub module
 
-part opening, proofs/queues, ranking, rules
+part opening, proofs/depths, proofs/queues, ranking, rules
 
 must be proved
 must only panic explicitly
@@ -226,6 +226,8 @@ pub fn Book.amend(edit self, id: OrderId, quantity: Quantity) fails Refusal {
     spec at = before.entries.position_of(id.slot)
     prove order == before.orders()[at]
       and @orders() == before.orders().with_item_at(at, Order { ..order, quantity })
+    prove leaves_other_slots(before.entries, @entries, id.slot)
+    proof resizing_adds(before.orders(), at, Order { ..order, quantity })
   }
 }
 
@@ -252,36 +254,25 @@ fn Book.reduce(edit self, id: OrderId, quantity: Quantity) {
     spec less = Order { ..order, quantity: order.quantity - quantity }
     prove order == (old self).orders()[at]
       and @orders() == (old self).orders().with_item_at(at, less)
+    proof resizing_adds((old self).orders(), at, less)
   } else {
-    _ = @entries.remove(id.slot)
-
-    // Without these steps, the proof that the levels still add up takes a long search.
+    remove_entry(edit @entries, id.slot)
     spec at = (old @entries).position_of(id.slot)
-    prove @entries.values == (old @entries.values).swap_removed(at)
     prove order == (old self).orders()[at] and @orders() == (old self).orders().swap_removed(at)
     proof removal_subtracts((old self).orders(), at)
   }
 
+  prove leaves_other_slots(old @entries, @entries, id.slot)
+  prove differ_by((old self).orders(), @orders(), order, -quantity)
   @depth.remove(Order { ..order, quantity })
   @best = auction.best_quote(@depth, @reference)
 }
 
-proof fn removal_subtracts(orders: [Order], at: Int) {
-  require 0 <= at < orders.size
+// This is a function of its own because where the values go is hard to prove amid a whole book.
+fn remove_entry(edit entries: IdMap<Entry>, slot: Id<Entry>) {
+  proved require entries.has(slot)
+  claim entries.values == (old entries.values).swap_removed((old entries).position_of(slot))
+  claim not entries.has(slot) and leaves_other_slots(old entries, entries, slot)
 
-  spec left = orders.swap_removed(at)
-  claim every side: Side {
-    every kind: Kind {
-      resting(left, side, kind) == resting(orders, side, kind) - resting([orders[at]], side, kind)
-    }
-  }
-
-  claim every side: Side {
-    side_total(left, side) == side_total(orders, side) - side_total([orders[at]], side)
-  }
-
-  claim every price: Price {
-    demand_at(left, price) == demand_at(orders, price) - demand_at([orders[at]], price)
-      and supply_at(left, price) == supply_at(orders, price) - supply_at([orders[at]], price)
-  }
+  _ = entries.remove(slot)
 }

@@ -156,6 +156,8 @@ pub spec fn keeps_priority(book: Book, trades: [Trade]) -> Bool {
 }
 
 pub proof fn levels_are_the_resting_orders(book: Book, side: Side, price: Price) {
+  require order_types.is_real(price)
+
   spec orders = book.orders()
   claim book.depth.market.on(side) == resting(orders, side, :market)
   claim every level in book.depth.all_levels() {
@@ -165,6 +167,14 @@ pub proof fn levels_are_the_resting_orders(book: Book, side: Side, price: Price)
   claim is_in_book(orders, price) == any level in book.depth.all_levels() { level.price == price }
 
   spec levels = book.depth.all_levels()
+  prove every level in levels {
+    level.totals.on(side) == resting(orders, side, :limit(level.price))
+  } by {
+    prove level_tree.recorded(levels, side, level.price)
+      == book.depth.recorded(side, :limit(level.price))
+    level_tree.recorded_at_a_level(levels, side, level)
+  }
+
   prove is_in_book(orders, price)
     == (resting(orders, :buy, :limit(price)) > 0 or resting(orders, :sell, :limit(price)) > 0)
   prove resting(orders, :buy, :limit(price)) == level_tree.recorded(levels, :buy, price)
@@ -194,7 +204,7 @@ pub proof fn published_price_is_a_candidate(book: Book) {
 
 // The rules for choosing, each of which applies only if those above it end in a tie.
 pub proof fn published_price_wins(book: Book, other: Price) {
-  require is_candidate(book, other)
+  require order_types.is_real(other) and is_candidate(book, other)
 
   spec orders = book.orders()
   claim if book.indicative() is some(quote) {
@@ -224,6 +234,8 @@ pub proof fn published_price_wins(book: Book, other: Price) {
 // Nobody misses a trade because of the price that was picked, or because none was. This holds
 // against every price, even one that's not in the book.
 pub proof fn no_price_matches_more(book: Book, other: Price) {
+  require order_types.is_real(other)
+
   claim volume_at(book.orders(), other) <= (book.indicative()?.volume() else 0)
 
   auction.some_level_matches_as_much(book.depth, other)

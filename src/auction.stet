@@ -6,8 +6,8 @@
 // The reference is a candidate too, and only has to be compared with the best level.
 import ./depth { Depth }
 import ./level_tree { Branch, Level, Totals, Tree, willing, willing_at_the_ends }
-import ./orders { Price }
-import ./quotes { Quote }
+import ./orders { Price, is_real }
+import ./quotes { Quote, one_of_two_prices_wins }
 
 // Whether the quote has the true demand and supply at its price.
 pub spec fn is_exact(quote: Quote, depth: Depth) -> Bool {
@@ -49,7 +49,25 @@ pub fn best_quote(depth: Depth, reference: Price) -> Quote {
   at_reference = find_quote(depth, reference)
   tree = depth.tree else return at_reference
   best_level = best_in(tree, depth.market, depth, reference)
-  if at_reference.beats(best_level, reference) { at_reference } else { best_level }
+  prove at_reference == quote_at(depth, reference)
+    and best_level == quote_at(depth, best_level.price)
+  if at_reference.beats(best_level, reference) {
+    prove every level in tree.levels() {
+      at_reference.beats(quote_at(depth, level.price), reference)
+    } by {
+      if level.price != best_level.price {
+        beating_carries_over(depth, reference, best_level.price, level.price, reference)
+      }
+    }
+
+    at_reference
+  } else {
+    proof if best_level.price != reference {
+      one_of_two_prices_wins(at_reference, best_level, reference)
+    }
+
+    best_level
+  }
 }
 
 // Returns the quote at any price, by going down the tree once.
@@ -98,25 +116,17 @@ fn best_in(tree: Tree, outside: Totals, depth: Depth, reference: Price) -> Quote
   proof willing_at_the_ends(low, low.last().price)
   proof willing_at_the_ends(high, high.first().price)
 
-  if lowest_quote(high, outside_high).beats(highest_quote(low, outside_low), reference) {
+  below = highest_quote(low, outside_low)
+  above = lowest_quote(high, outside_high)
+  prove below == quote_at(depth, low.last().price) and above == quote_at(depth, high.first().price)
+  proof one_of_two_prices_wins(above, below, reference)
+  if above.beats(below, reference) {
     best = best_in(high, outside_high, depth, reference)
-    prove every level in low.levels() { best.beats(quote_at(depth, level.price), reference) } by {
-      stays_worse(depth, high.first().price, low.last().price, level.price, reference)
-      if best.price != high.first().price {
-        stays_worse(depth, best.price, high.first().price, level.price, reference)
-      }
-    }
-
+    proof best_of_a_half(branch, true, best, depth, reference)
     best
   } else {
     best = best_in(low, outside_low, depth, reference)
-    prove every level in high.levels() { best.beats(quote_at(depth, level.price), reference) } by {
-      stays_worse(depth, low.last().price, high.first().price, level.price, reference)
-      if best.price != low.last().price {
-        stays_worse(depth, best.price, low.last().price, level.price, reference)
-      }
-    }
-
+    proof best_of_a_half(branch, false, best, depth, reference)
     best
   }
 }
@@ -173,6 +183,33 @@ proof fn halves_have_outsides(
   }
 }
 
+// The best level of a branch is in the half that's better where the two meet.
+proof fn best_of_a_half(
+  branch: Branch,
+  is_high: Bool,
+  best: Quote,
+  depth: Depth,
+  reference: Price,
+) {
+  spec half = if is_high { branch.high } else { branch.low }
+  spec other = if is_high { branch.low } else { branch.high }
+  spec inner = if is_high { branch.high.first().price } else { branch.low.last().price }
+  spec next = if is_high { branch.low.last().price } else { branch.high.first().price }
+
+  require is_real(reference) and quote_at(depth, inner).beats(quote_at(depth, next), reference)
+  require best == quote_at(depth, best.price) and is_best_of(best, half.levels(), depth, reference)
+
+  claim is_best_of(best, branch.low.levels() + branch.high.levels(), depth, reference)
+
+  prove best.price == inner or best.beats(quote_at(depth, inner), reference)
+  prove every level in other.levels() { best.beats(quote_at(depth, level.price), reference) } by {
+    stays_worse(depth, inner, next, level.price, reference)
+    if best.price != inner {
+      beating_carries_over(depth, best.price, inner, level.price, reference)
+    }
+  }
+}
+
 proof fn demand_falls_and_supply_rises(depth: Depth, low: Price, high: Price) {
   require low <= high
 
@@ -182,17 +219,47 @@ proof fn demand_falls_and_supply_rises(depth: Depth, low: Price, high: Price) {
 
 // Once the prices start to get worse, in either direction, they stay worse.
 proof fn stays_worse(depth: Depth, from: Price, next: Price, further: Price, reference: Price) {
+  require is_real(from) and is_real(next) and is_real(further) and is_real(reference)
   require from < next <= further or from > next >= further
   require quote_at(depth, from).beats(quote_at(depth, next), reference)
 
   claim quote_at(depth, from).beats(quote_at(depth, further), reference)
 
+  demand_falls_and_supply_rises(depth, min(from, next), max(from, next))
   demand_falls_and_supply_rises(depth, min(next, further), max(next, further))
+  quotes.stays_worse(
+    quote_at(depth, from),
+    quote_at(depth, next),
+    quote_at(depth, further),
+    reference,
+  )
+}
+
+// A price that beats another also beats whatever that one does.
+proof fn beating_carries_over(depth: Depth, a: Price, b: Price, c: Price, reference: Price) {
+  require is_real(a) and is_real(b) and is_real(c) and is_real(reference)
+  require quote_at(depth, a).beats(quote_at(depth, b), reference)
+  require quote_at(depth, b).beats(quote_at(depth, c), reference)
+
+  claim quote_at(depth, a).beats(quote_at(depth, c), reference)
+
+  one_of_two_prices_wins(quote_at(depth, a), quote_at(depth, b), reference)
+  one_of_two_prices_wins(quote_at(depth, b), quote_at(depth, c), reference)
+  if a < b < c or a > b > c {
+    stays_worse(depth, a, b, c, reference)
+  } else if b < c <= a or b > c >= a {
+    stays_worse(depth, b, c, a, reference)
+  } else if not quote_at(depth, a).beats(quote_at(depth, c), reference) {
+    one_of_two_prices_wins(quote_at(depth, a), quote_at(depth, c), reference)
+    stays_worse(depth, c, a, b, reference)
+  }
 }
 
 // A price between two levels matches no more than the level above it, which has the same demand.
 // One above them all matches no more than the highest, which has the same supply.
 pub proof fn some_level_matches_as_much(depth: Depth, price: Price) {
+  require is_real(price)
+
   spec volume = quote_at(depth, price).volume()
   claim if depth.all_levels().is_empty() {
     every other: Price { quote_at(depth, other).volume() == volume }
@@ -203,6 +270,13 @@ pub proof fn some_level_matches_as_much(depth: Depth, price: Price) {
   if not depth.all_levels().is_empty() {
     spec levels = depth.all_levels()
     level = levels[levels.find_where(level => level.price >= price) else levels.size - 1]
-    prove quote_at(depth, level.price).demand >= quote_at(depth, price).demand
+    demand_falls_and_supply_rises(depth, min(price, level.price), max(price, level.price))
+    if level.price >= price {
+      prove willing(levels, :buy, level.price) == willing(levels, :buy, price)
+    } else {
+      prove willing(levels, :sell, level.price) == willing(levels, :sell, price)
+    }
+
+    prove quote_at(depth, level.price).volume() >= volume
   }
 }

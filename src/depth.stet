@@ -21,16 +21,20 @@ pub spec fn Depth.recorded(self, side: Side, kind: Kind) -> Int {
 
 // The quantity on one side that's willing to trade at a price.
 pub spec fn Depth.willing(self, side: Side, price: Price) -> Int {
+  claim 0 <= result <= @overall.on(side)
+
   @market.on(side) + level_tree.willing(@all_levels(), side, price)
 }
 
-// Whether the order's own side and level changed by `change`, and no other did.
+// Whether the order's own side's total and level changed by `change`, and no other did.
 spec fn is_changed_by(before: Depth, after: Depth, order: Order, change: Int) -> Bool {
   every side: Side {
-    every kind: Kind {
-      after.recorded(side, kind) - before.recorded(side, kind)
-        == if side == order.side and kind == order.kind { change } else { 0 }
-    }
+    after.overall.on(side) - before.overall.on(side)
+        == (if side == order.side { change } else { 0 })
+      and every kind: Kind {
+        after.recorded(side, kind) - before.recorded(side, kind)
+          == if side == order.side and kind == order.kind { change } else { 0 }
+      }
   }
 }
 

@@ -1,5 +1,5 @@
 // Price levels in a balanced tree, so that no change or search has to visit them all.
-import ./orders { Price, Side, accepts }
+import ./orders { Price, Side, accepts, is_real }
 
 pub type Total = Int where it >= 0
 
@@ -104,6 +104,10 @@ pub spec fn recorded(levels: [Level], side: Side, price: Price) -> Int {
 
 // The quantity on one side that's willing to trade at a price.
 pub spec fn willing(levels: [Level], side: Side, price: Price) -> Int {
+  claim result >= 0
+  claim if side == :buy { result <= levels.sum(level => level.totals.buy) }
+  claim if side == :sell { result <= levels.sum(level => level.totals.sell) }
+
   levels.sum(level => {
     if accepts(side, :limit(level.price), price) { level.totals.on(side) } else { 0 }
   })
@@ -186,20 +190,7 @@ pub fn leaf(price: Price, side: Side, quantity: Int) -> Tree {
 pub fn changed(take tree: Tree, price: Price, side: Side, change: Int) -> Tree? {
   proved require change != 0 and recorded(tree.levels(), side, price) + change >= 0
   proved require tree.totals().on(side) + change <= Int.max_value()
-  claim every on: Side {
-    every at: Price {
-      recorded(levels_of(result), on, at) - recorded((old tree).levels(), on, at)
-        == if on == side and at == price { change } else { 0 }
-    }
-  }
-
-  claim every on: Side {
-    every at: Price {
-      willing(levels_of(result), on, at) - willing((old tree).levels(), on, at)
-        == if on == side and accepts(side, :limit(price), at) { change } else { 0 }
-    }
-  }
-
+  claim differs_by((old tree).levels(), levels_of(result), price, side, change)
   claim every on: Side {
     (result?.totals().on(on) else 0) - (old tree).totals().on(on)
       == if on == side { change } else { 0 }
@@ -214,21 +205,75 @@ pub fn changed(take tree: Tree, price: Price, side: Side, change: Int) -> Tree? 
   }
 
   match take tree {
-    :leaf(level) => if price < level.price {
-      joined(leaf(price, side, change), :leaf(level))
-    } else if price > level.price {
-      joined(:leaf(level), leaf(price, side, change))
+    :leaf(level) => if price != level.price {
+      added = leaf(price, side, change)
+      proof level_differs([], added.levels(), price, side, change)
+      proof part_differs([], added.levels(), [level], price, side, change)
+      if price < level.price { joined(added, :leaf(level)) } else { joined(:leaf(level), added) }
     } else {
       totals = changed_totals(level.totals, side, change)
-      if totals == Totals {} { none } else { Tree.leaf(Level { price, totals }) }
+      after: Tree? = if totals == Totals {} { none } else { Tree.leaf(Level { price, totals }) }
+      proof level_differs([level], levels_of(after), price, side, change)
+      after
     }
     :branch(Branch { low, high, .. }) => if price < high.first().price {
-      balanced(changed(low, price, side, change) else return high, high)
+      spec before = low.levels()
+      new_low = changed(low, price, side, change)
+      proof part_differs(before, levels_of(new_low), high.levels(), price, side, change)
+      balanced(new_low else return high, high)
     } else {
-      new_high = changed(high, price, side, change) else return low
-      balanced(low, new_high)
+      spec before = high.levels()
+      new_high = changed(high, price, side, change)
+      proof part_differs(before, levels_of(new_high), low.levels(), price, side, change)
+      balanced(low, new_high else return low)
     }
   }
+}
+
+// Whether one side's quantity at one price changed by `change`, and no other did.
+pub spec fn differs_by(
+  before: [Level],
+  after: [Level],
+  price: Price,
+  side: Side,
+  change: Int,
+) -> Bool {
+  opaque
+  every on: Side {
+    every at: Price {
+      recorded(after, on, at) - recorded(before, on, at)
+          == (if on == side and at == price { change } else { 0 })
+        and willing(after, on, at) - willing(before, on, at)
+          == (if on == side and accepts(side, :limit(price), at) { change } else { 0 })
+    }
+  }
+}
+
+// Each list has the level at this price, or nothing.
+proof fn level_differs(before: [Level], after: [Level], price: Price, side: Side, change: Int) {
+  require is_real(price) and before.size <= 1 and after.size <= 1
+  require (before.first()?.price else price) == price and (after.first()?.price else price) == price
+  require every on: Side {
+    (after.first()?.totals.on(on) else 0) - (before.first()?.totals.on(on) else 0)
+      == if on == side { change } else { 0 }
+  }
+
+  claim differs_by(before, after, price, side, change)
+}
+
+// A change to some of the levels is the same change to them all.
+proof fn part_differs(
+  before: [Level],
+  after: [Level],
+  rest: [Level],
+  price: Price,
+  side: Side,
+  change: Int,
+) {
+  require is_real(price) and differs_by(before, after, price, side, change)
+
+  claim differs_by(before + rest, after + rest, price, side, change)
+  claim differs_by(rest + before, rest + after, price, side, change)
 }
 
 spec fn can_join(low: Tree, high: Tree, most_apart: Int) -> Bool {
@@ -236,6 +281,16 @@ spec fn can_join(low: Tree, high: Tree, most_apart: Int) -> Bool {
     and low.totals().buy + high.totals().buy <= Int.max_value()
     and low.totals().sell + high.totals().sell <= Int.max_value()
     and -most_apart <= low.height() - high.height() <= most_apart
+}
+
+// What a branch has in common with its halves.
+spec fn has_halves(tree: Tree, low: Tree, high: Tree) -> Bool {
+  tree.levels() == low.levels() + high.levels()
+    and tree.first() == low.first()
+    and tree.last() == high.last()
+    and tree.totals().buy == low.totals().buy + high.totals().buy
+    and tree.totals().sell == low.totals().sell + high.totals().sell
+    and tree.height() == max(low.height(), high.height()) + 1
 }
 
 // Joins two trees, and rotates them if one has become too tall.
@@ -269,6 +324,7 @@ fn balanced(take low: Tree, take high: Tree) -> Tree {
 
 fn halves(take tree: Tree) -> (Tree, Tree) {
   proved require tree.height() > 0
+  claim has_halves(old tree, result.0, result.1) and can_join(result.0, result.1, 1)
 
   :branch(Branch { low, high, .. }) = take tree else never
   (low, high)
@@ -276,6 +332,7 @@ fn halves(take tree: Tree) -> (Tree, Tree) {
 
 fn joined(take low: Tree, take high: Tree) -> Tree {
   proved require can_join(low, high, 1)
+  claim has_halves(result, old low, old high)
 
   proof is_shallow(low, high)
   first = low.first()
@@ -309,4 +366,13 @@ proof fn tall_is_heavy(tree: Tree) {
 pub proof fn has_level_if_recorded(levels: [Level], price: Price) {
   claim (any level in levels { level.price == price })
     == (recorded(levels, :buy, price) > 0 or recorded(levels, :sell, price) > 0)
+}
+
+pub proof fn recorded_at_a_level(levels: [Level], side: Side, level: Level) {
+  require levels.has(level)
+  require every i in 0..levels.size {
+    every j in i + 1..levels.size { levels[i].price < levels[j].price }
+  }
+
+  claim recorded(levels, side, level.price) == level.totals.on(side)
 }
