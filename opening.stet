@@ -128,6 +128,7 @@ fn Book.expire(edit self, side: Side) -> List<Remainder> {
   prove expired.all_distinct(resting => resting.id)
 
   for at, Remainder { id, order } in expired {
+    // The earlier ones are gone, and the rest are as they were listed.
     invariant every i in 0..expired.size {
       @order(expired[i].id) == if i < at { none } else { expired[i].order }
     }

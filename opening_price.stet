@@ -226,8 +226,6 @@ pub fn Book.amend(edit self, id: OrderId, quantity: Quantity) fails Refusal {
     spec at = before.entries.position_of(id.slot)
     prove order == before.orders()[at]
       and @orders() == before.orders().with_item_at(at, Order { ..order, quantity })
-    prove leaves_other_slots(before.entries, @entries, id.slot)
-    proof resizing_adds(before.orders(), at, Order { ..order, quantity })
   }
 }
 
@@ -252,13 +250,10 @@ fn Book.reduce(edit self, id: OrderId, quantity: Quantity) {
     @entries.at(id.slot).order.quantity -= quantity
     spec at = (old @entries).position_of(id.slot)
     spec less = Order { ..order, quantity: order.quantity - quantity }
-    prove order == (old self).orders()[at]
-      and @orders() == (old self).orders().with_item_at(at, less)
     proof resizing_adds((old self).orders(), at, less)
   } else {
     remove_entry(edit @entries, id.slot)
     spec at = (old @entries).position_of(id.slot)
-    prove order == (old self).orders()[at] and @orders() == (old self).orders().swap_removed(at)
     proof removal_subtracts((old self).orders(), at)
   }
 

@@ -172,13 +172,10 @@ pub proof fn levels_are_the_resting_orders(book: Book, side: Side, price: Price)
   } by {
     prove level_tree.recorded(levels, side, level.price)
       == book.depth.recorded(side, :limit(level.price))
-    level_tree.recorded_at_a_level(levels, side, level)
   }
 
   prove is_in_book(orders, price)
     == (resting(orders, :buy, :limit(price)) > 0 or resting(orders, :sell, :limit(price)) > 0)
-  prove resting(orders, :buy, :limit(price)) == level_tree.recorded(levels, :buy, price)
-  prove resting(orders, :sell, :limit(price)) == level_tree.recorded(levels, :sell, price)
   level_tree.has_level_if_recorded(levels, price)
 }
 

@@ -62,10 +62,6 @@ pub fn best_quote(depth: Depth, reference: Price) -> Quote {
 
     at_reference
   } else {
-    proof if best_level.price != reference {
-      one_of_two_prices_wins(at_reference, best_level, reference)
-    }
-
     best_level
   }
 }
@@ -119,7 +115,6 @@ fn best_in(tree: Tree, outside: Totals, depth: Depth, reference: Price) -> Quote
   below = highest_quote(low, outside_low)
   above = lowest_quote(high, outside_high)
   prove below == quote_at(depth, low.last().price) and above == quote_at(depth, high.first().price)
-  proof one_of_two_prices_wins(above, below, reference)
   if above.beats(below, reference) {
     best = best_in(high, outside_high, depth, reference)
     proof best_of_a_half(branch, true, best, depth, reference)
@@ -243,14 +238,11 @@ proof fn beating_carries_over(depth: Depth, a: Price, b: Price, c: Price, refere
 
   claim quote_at(depth, a).beats(quote_at(depth, c), reference)
 
-  one_of_two_prices_wins(quote_at(depth, a), quote_at(depth, b), reference)
-  one_of_two_prices_wins(quote_at(depth, b), quote_at(depth, c), reference)
   if a < b < c or a > b > c {
     stays_worse(depth, a, b, c, reference)
   } else if b < c <= a or b > c >= a {
     stays_worse(depth, b, c, a, reference)
   } else if not quote_at(depth, a).beats(quote_at(depth, c), reference) {
-    one_of_two_prices_wins(quote_at(depth, a), quote_at(depth, c), reference)
     stays_worse(depth, c, a, b, reference)
   }
 }
@@ -271,6 +263,8 @@ pub proof fn some_level_matches_as_much(depth: Depth, price: Price) {
     spec levels = depth.all_levels()
     level = levels[levels.find_where(level => level.price >= price) else levels.size - 1]
     demand_falls_and_supply_rises(depth, min(price, level.price), max(price, level.price))
+
+    // No level lies between the two prices, so one side is just as willing at both.
     if level.price >= price {
       prove willing(levels, :buy, level.price) == willing(levels, :buy, price)
     } else {

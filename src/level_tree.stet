@@ -207,14 +207,12 @@ pub fn changed(take tree: Tree, price: Price, side: Side, change: Int) -> Tree? 
   match take tree {
     :leaf(level) => if price != level.price {
       added = leaf(price, side, change)
-      proof level_differs([], added.levels(), price, side, change)
+      proof new_level_differs(added.first(), side, change)
       proof part_differs([], added.levels(), [level], price, side, change)
       if price < level.price { joined(added, :leaf(level)) } else { joined(:leaf(level), added) }
     } else {
       totals = changed_totals(level.totals, side, change)
-      after: Tree? = if totals == Totals {} { none } else { Tree.leaf(Level { price, totals }) }
-      proof level_differs([level], levels_of(after), price, side, change)
-      after
+      if totals == Totals {} { none } else { Tree.leaf(Level { price, totals }) }
     }
     :branch(Branch { low, high, .. }) => if price < high.first().price {
       spec before = low.levels()
@@ -249,16 +247,12 @@ pub spec fn differs_by(
   }
 }
 
-// Each list has the level at this price, or nothing.
-proof fn level_differs(before: [Level], after: [Level], price: Price, side: Side, change: Int) {
-  require is_real(price) and before.size <= 1 and after.size <= 1
-  require (before.first()?.price else price) == price and (after.first()?.price else price) == price
+proof fn new_level_differs(level: Level, side: Side, change: Int) {
   require every on: Side {
-    (after.first()?.totals.on(on) else 0) - (before.first()?.totals.on(on) else 0)
-      == if on == side { change } else { 0 }
+    level.totals.on(on) == if on == side { change } else { 0 }
   }
 
-  claim differs_by(before, after, price, side, change)
+  claim differs_by([], [level], level.price, side, change)
 }
 
 // A change to some of the levels is the same change to them all.
@@ -366,13 +360,4 @@ proof fn tall_is_heavy(tree: Tree) {
 pub proof fn has_level_if_recorded(levels: [Level], price: Price) {
   claim (any level in levels { level.price == price })
     == (recorded(levels, :buy, price) > 0 or recorded(levels, :sell, price) > 0)
-}
-
-pub proof fn recorded_at_a_level(levels: [Level], side: Side, level: Level) {
-  require levels.has(level)
-  require every i in 0..levels.size {
-    every j in i + 1..levels.size { levels[i].price < levels[j].price }
-  }
-
-  claim recorded(levels, side, level.price) == level.totals.on(side)
 }
