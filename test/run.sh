@@ -29,6 +29,23 @@ if [ -w /dev/full ]; then
   expect_text err "couldn't write"
 fi
 
+# Nor like one that only refused a change, or stopped at a line.
+printf 'cancel z\nbuy a 5 10\nsell b 5 10\nopen\n' > refused
+printf 'buy a 5 10\nbogus\n' > stopped
+for output in '> /dev/full' '>&-'; do
+  [ "$output" = '>&-' ] || [ -w /dev/full ] || continue
+  expect_exit 101 sh -c "\"\$PROGRAM\" --reference 10 refused $output"
+  expect_text err 'line 1: refused'
+  expect_text err "couldn't write"
+
+  expect_exit 101 sh -c "\"\$PROGRAM\" --reference 10 stopped $output"
+  expect_text err 'line 2: expected'
+  expect_text err "couldn't write"
+
+  # With nothing to print, nothing is lost.
+  expect_exit 1 sh -c "echo 'cancel z' | \"\$PROGRAM\" --reference 10 $output"
+done
+
 echo 'cancel a' >> orders
 expect_exit 1 "$PROGRAM" --reference 10 < orders
 diff expected out
