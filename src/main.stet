@@ -7,7 +7,7 @@ must only panic explicitly
 
 import cli
 import io
-import system
+import system { Stdout }
 import ../opening_price { Refusal }
 import ./order_file { Command, Mistake }
 import ./orders { Price }
@@ -41,6 +41,11 @@ const exit_refused: u8 = 1
 const exit_bad_input: u8 = 2
 
 fn main() -> u8 {
+  // An exit code of 0, 1 or 2 means that all the output was written.
+  claim if result <= exit_bad_input {
+    after Console.print(_) returned _ { Stdout.flush returned :done }
+  }
+
   options = cli.read<Options>("opening-price") catch e { return cli.report(e) }
   var auction = Replay.new(options.reference.price), line_number = 0, exit_code: u8 = 0
   for_each_line(options.file, line => {
