@@ -22,6 +22,7 @@
 16. An amend is refused, and leaves the book unchanged, if its order is unknown (as in rule 2), cancelled, filled or expired, or if its side's total would pass 9223372036854775807 with the new quantity in place of the old.
 17. An amend to no more than what's left keeps the order's place. An amend to more, even back to a size that it once had, puts it behind every order that's then resting on the same terms. The other orders keep their ranks among themselves.
 18. A project that adds the library as README.md says can be proved and released, whichever of its calls it makes.
+19. An exit code of 0, 1 or 2 means that all the output was written.
 
 ## Other rules
 - When tied prices have pressure from both sides, the highest that leaves buyers over and the lowest that leaves sellers over stay in, and nearness to the reference decides between those two.
@@ -32,4 +33,4 @@
 - Names are compared exactly, so `a` and `A` are different orders.
 - A price may have a sign, an exponent of up to three digits or spare zeros, as in `+5`, `1e3` and `1.000000000`. One that would have to be rounded is refused.
 - `--reference` takes the same numbers as an order's price. The message that refuses either gives both the decimal places and the range.
-- If its output can't be written, the command exits with 101, or quietly with 141 if the reader has gone.
+- Lost output doesn't stop the replay, and is reported when it ends. Only standard output counts, so a message that standard error can't take doesn't change the exit code.

@@ -60,7 +60,7 @@ The line `amend NAME QUANTITY`, as in `amend di 80`, amends an order. It prints 
 
 A name is any word, and a quantity is a whole number from 1. A price has up to 8 decimal places, and is within about 92 billion of zero. Blank lines and lines that begin with `#` are skipped. Lines end with LF or CR LF, and one with a CR inside it can't be read. A last line with no ending is taken as it stands, since the input can't show that it was cut short. So a feed that stops partway through `sell b 5 10.05` may leave a sell at 1.
 
-A refused change is reported on standard error, the replay goes on, and the exit code is 1. A line that can't be read stops the replay with 2, as does a wrong option or a missing file.
+A refused change is reported on standard error, the replay goes on, and the exit code is 1. A line that can't be read stops the replay with 2, as does a wrong option or a missing file. If any output can't be written, as on a full disk, the command says so on standard error and exits with 101, in place of 0, 1 or 2. If the output's reader has gone, it exits quietly with 141.
 
 ## The library
 Add it to your project with `stet add DIR exchange/opening_price`, where DIR is this folder, and write `may use Random` below its entry in your package.stet. Then use it as demo/main.stet does:
@@ -88,7 +88,7 @@ A book refuses another book's ids, which it tells from its own by a 63-bit tag t
 An add, an amend or a cancel takes time in proportion to the logarithm of the number of levels. Replaying a million changes took a little over a second with 2,000 levels, and 4 to 5 seconds and 300 MB when nearly every order had a price of its own. An open or a listing sorts the resting orders. With a million at as many prices, an open took under 2 seconds and 100 MB more, and a listing less than that.
 
 ## What's proved
-These hold for every book, after any adds, amends, cancels and opens. The claims are in opening_price.stet, opening.stet, ranking.stet, rules.stet, src/laws.stet and src/replay.stet, and the tree's are in src/level_tree.stet.
+These hold for every book, after any adds, amends, cancels and opens. The claims are in opening_price.stet, opening.stet, ranking.stet, rules.stet, src/laws.stet, src/replay.stet and src/main.stet, and the tree's are in src/level_tree.stet.
 
 **Orders and levels**
 - Each level's recorded quantity equals the sum of the resting orders at that level, and so do the market orders' totals. A price has a level exactly when an order rests there.
@@ -121,12 +121,15 @@ These hold for every book, after any adds, amends, cancels and opens. The claims
 - `amend NAME QUANTITY` is accepted exactly when that order is resting and its side has room, and sets that order's quantity and no other's.
 - The name that's looked up for a trade, an expiry or a listing is that order's own.
 
+**Output**
+- A replay only exits with 0, 1 or 2 if the system has confirmed, after the last printed line, that none was lost.
+
 **Balance and overflow**
 - The tree that holds the levels stays balanced, whatever order they come and go in.
 - No sum of quantities or difference of prices overflows, and no index is out of range. Three counters, of a book's orders, of the turns that rank them and of a file's lines, are checked at run time instead, and would panic at 2^63.
 
 ## What's only tested
-- Reading the order file, handing its changes to the replay, the printed lines and the exit codes.
+- Reading the order file, handing its changes to the replay, the printed lines, the messages, and which exit code is given for what.
 - That the command's lines give the same ranks, opens and listings as the library's calls. The rules on ranks and the open are proved for those calls.
 - Which buyer an open pairs with which seller, and the order in which it lists trades and expiries. How much each order trades follows from what's proved.
 - That `Book.new` gives each book a different tag, and that a book and its copy refuse each other's later ids. Each fails by chance once in 2^63 pairs.

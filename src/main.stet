@@ -39,6 +39,8 @@ Reference is FromText {
 
 const exit_refused: u8 = 1
 const exit_bad_input: u8 = 2
+const exit_lost_output: u8 = 101
+const exit_reader_gone: u8 = 141
 
 fn main() -> u8 {
   // An exit code of 0, 1 or 2 means that all the output was written.
@@ -46,6 +48,16 @@ fn main() -> u8 {
     after Console.print(_) returned _ { Stdout.flush returned :done }
   }
 
+  exit_code = run()
+  match Stdout.flush() {
+    :done => exit_code
+    :failed(:closed) => exit_reader_gone
+    :failed(reason) =>
+      io.report(exit_lost_output, "opening-price: couldn't write its standard output: {reason}")
+  }
+}
+
+fn run() -> u8 {
   options = cli.read<Options>("opening-price") catch e { return cli.report(e) }
   var auction = Replay.new(options.reference.price), line_number = 0, exit_code: u8 = 0
   for_each_line(options.file, line => {

@@ -42,9 +42,21 @@ for output in '> /dev/full' '>&-'; do
   expect_text err 'line 2: expected'
   expect_text err "couldn't write"
 
+  expect_exit 101 sh -c "\"\$PROGRAM\" --help $output"
+  expect_text err "couldn't write"
+
   # With nothing to print, nothing is lost.
   expect_exit 1 sh -c "echo 'cancel z' | \"\$PROGRAM\" --reference 10 $output"
 done
+
+# A reader that has gone isn't reported, even if SIGPIPE is ignored. This one goes before any input.
+mkfifo input answers
+(trap '' PIPE && exec "$PROGRAM" --reference 10 > answers < input 2> err) &
+: < answers
+printf 'buy a 5 10' > input
+code=0
+wait $! || code=$?
+[ "$code" = 141 ] && [ ! -s err ] || { echo "expected a quiet 141, but got $code: $(cat err)"; exit 1; }
 
 echo 'cancel a' >> orders
 expect_exit 1 "$PROGRAM" --reference 10 < orders
