@@ -293,6 +293,14 @@ test "a last line with no ending is taken as it stands" with scenarios {
   })
 }
 
+test "so is that of a file that doesn't grow" with scenarios {
+  with_tool(() => {
+    scenarios.write_file("unended", "buy a 5 10\nsell b 5 1")
+    expect run_command("-r 10 unended")
+      == CommandResult { stdout: "1: no price\n2: price 10 volume 5 imbalance 0\n" }
+  })
+}
+
 test "a refused change is reported, publishes nothing, and the replay goes on" with scenarios {
   input = """
     buy a 5 10
