@@ -9,6 +9,7 @@ import cli
 import io
 import system { Stdout }
 import ../opening_price { Refusal }
+import ./input
 import ./order_file { Command, Mistake }
 import ./orders { Price }
 import ./replay { NameTaken, Replay }
@@ -60,7 +61,7 @@ fn main() -> u8 {
 fn run() -> u8 {
   options = cli.read<Options>("opening-price") catch e { return cli.report(e) }
   var auction = Replay.new(options.reference.price), line_number = 0, exit_code: u8 = 0
-  for_each_line(options.file, line => {
+  input.for_each_line(options.file?.path(), line => {
     line_number += 1
     command = order_file.parse_line(line) else return
     obey(edit auction, command, text => Console.print("{line_number}: {text}")) catch e {
@@ -88,10 +89,6 @@ fn obey(edit auction: Replay, command: Command, print: fn(Str)) {
   }
 
   print(replay.describe(auction.book.indicative()))
-}
-
-fn for_each_line<E>(file: cli.FileOrDash?, handle: fn([u8]) fails E) {
-  io.reader_or_stdin(file?.path()).each_line(handle)
 }
 
 fn report_line(exit_code: u8, line_number: Int, message: Str) -> u8 {
