@@ -60,6 +60,8 @@ The line `amend NAME QUANTITY`, as in `amend di 80`, amends an order. It prints 
 
 A name is any word, and a quantity is a whole number from 1. A price has up to 8 decimal places, and is within about 92 billion of zero. Blank lines and lines that begin with `#` are skipped. Lines end with LF or CR LF, and one with a CR inside it can't be read. A last line with no ending is taken as it stands, since the input can't show that it was cut short. So a feed that stops partway through `sell b 5 10.05` may leave a sell at 1.
 
+A file that grows during the replay is read on until nothing more is found, whether it's named or is standard input. The command doesn't then wait for more. So if it catches up with the writer, it ends there, and takes a half-written last line as it stands. For a live feed, use a pipe, as in `tail -n +1 -f FILE | tmp/main --reference 10`.
+
 A refused change is reported on standard error, the replay goes on, and the exit code is 1. A line that can't be read stops the replay with 2, as does a wrong option or a missing file. If any output can't be written, as on a full disk, the command says so on standard error and exits with 101, in place of 0, 1 or 2. If the output's reader has gone, it exits quietly with 141.
 
 ## The library
@@ -134,7 +136,8 @@ These hold for every book, after any adds, amends, cancels and opens. The claims
 - Which buyer an open pairs with which seller, and the order in which it lists trades and expiries. How much each order trades follows from what's proved.
 - That `Book.new` gives each book a different tag, and that a book and its copy refuse each other's later ids. Each fails by chance once in 2^63 pairs.
 - That a project that adds the library can be proved and released (test/library.sh and test/library_callers.sh).
+- That a file that grows is read to its end (test/growing.sh).
 - That prices, opens and listings come out as their lines arrive on a pipe (test/live.sh).
 - That an add, an amend or a cancel takes about as long with many levels as with few, and an amend about as long in a long queue as in a short one (test/scaling.sh), and that large books are listed and opened quickly (test/large_open.sh).
 
-The tests also compare the book with a slow model after every step, and all that the command prints with that model, on drawn order files. slow/million.sh replays a million changes, slow/many_levels.sh times adds, amends and cancels in books with very many levels or one very long queue, slow/million_open.sh lists and opens a million orders, and slow/library_callers.sh releases a project for each of the library's calls.
+The tests also compare the book with a slow model after every step, and all that the command prints with that model, on drawn order files. slow/million.sh replays a million changes, slow/many_levels.sh times adds, amends and cancels in books with very many levels or one very long queue, slow/million_open.sh lists and opens a million orders, slow/growing.sh adds to a longer file, and slow/library_callers.sh releases a project for each of the library's calls.
