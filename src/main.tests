@@ -353,6 +353,38 @@ test "orders aren't lost in a comment that ends with a carriage return alone" wi
   })
 }
 
+test "a name can't forge a published price" with scenarios {
+  forged = "3: price 99 volume 5 imbalance 0".replace(" ", "\u{1f}")
+  with_tool(() => {
+    run = run_command("-r 10", input: "buy a\u{b}{forged}\u{b} 5 10\nsell b 5 10\nopen\n")
+    expect run.exit_code == 2 and run.stdout == "" and run.stderr.contains("line 1: ")
+    expect not run.stderr.contains("99")
+  })
+}
+
+test "a name with a control character or a space stops the replay, and isn't repeated"
+    with scenarios {
+  line = each("sell b\u{1b}[2J 5 10", "sell b\u{a0}c 5 10", "amend a\u{0} 4", "cancel a\u{2028}")
+
+  expect_printed(
+    "10",
+    "buy a 5 10, {line}, orders",
+    "1: no price",
+    exit_code: 2,
+    stderr: "opening-price: line 2: a name can't have a control character, or any kind of space "
+      + "or line break\n",
+  )
+}
+
+test "a name can have other characters, and a comment can have any" with scenarios {
+  expect_printed(
+    "10",
+    "buy Zoë/7#x 5 10, sell 株 5 10, # a\u{1b}b\u{b}c, open",
+    "1: no price, 2: price 10 volume 5 imbalance 0, 4: open price 10 volume 5, "
+      + "4: trade Zoë/7#x 株 5, 4: no price",
+  )
+}
+
 test "a missing file or a wrong option exits with 2" with scenarios {
   with_tool(() => {
     expect run_command("-r 10 x")
