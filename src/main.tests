@@ -385,6 +385,62 @@ test "a name can have other characters, and a comment can have any" with scenari
   )
 }
 
+// Whether some display would split a line or a word at this character, or obey it.
+fn is_disruptive(character: Char) -> Bool {
+  Int(character) is 0..=0x1f | 0x7f..=0x9f | 0xa0 | 0x1680 | 0x2000..=0x200a | 0x2028 | 0x2029
+    | 0x202f | 0x205f | 0x3000
+}
+
+// Most of the odd characters are near the start of one of these blocks.
+type Letter = latin(u8) | ogham(u8) | punctuation(u8) | cjk(u8) | other(Char)
+
+fn Letter.character(self) -> Char {
+  code = match self {
+    :latin(n) => u32(n)
+    :ogham(n) => 0x1680 + u32(n)
+    :punctuation(n) => 0x2000 + u32(n)
+    :cjk(n) => 0x3000 + u32(n)
+    :other(character) => return character
+  }
+
+  Char.of(code) else panic("those blocks have no surrogates")
+}
+
+test "whatever a name has, no printed line can be read as more lines or more words" (
+  letters: List<Letter>,
+) with scenarios {
+  // An LF would end the file's line, and so can't be in a name.
+  name = "a{letters.map(letter => "{letter.character()}").join("")}z".replace("\n", "")
+  with_tool(() => {
+    run = run_command("-r 10", input: "buy {name} 5 market\nsell b 3 10\norders\nopen\n")
+    expect run.stderr.chars.all(c => c is ' ' | '\n' or not is_disruptive(c))
+    if name.chars.any(is_disruptive) {
+      expect run.exit_code == 2 and run.stdout == ""
+    } else {
+      expect run.exit_code == 0
+        and run.stdout.lines() == [
+          "1: no price",
+          "2: price 10 volume 3 imbalance 2 buy",
+          "3: buy {name} 5 market",
+          "3: sell b 3 10",
+          "4: open price 10 volume 3",
+          "4: trade {name} b 3",
+          "4: expired {name} 2",
+          "4: no price",
+        ]
+    }
+  })
+}
+
+test "each kind of line takes a name with any character but those" {
+  (before, after) = each(("buy", "5 10"), ("sell", "5 market"), ("amend", "5"), ("cancel", ""))
+  for code in 0..=0xffff {
+    character = Char.of(u32(code)) else continue
+    is_read = (order_file.parse_line("{before} a{character}z {after}") catch _ { none }) is not none
+    expect (character, is_read) == (character, not is_disruptive(character))
+  }
+}
+
 test "a missing file or a wrong option exits with 2" with scenarios {
   with_tool(() => {
     expect run_command("-r 10 x")
