@@ -23,6 +23,7 @@
 17. An amend to no more than what's left keeps the order's place. An amend to more, even back to a size that it once had, puts it behind every order that's then resting on the same terms. The other orders keep their ranks among themselves.
 18. A project that adds the library as README.md says can be proved and released, whichever of its calls it makes.
 19. An exit code of 0, 1 or 2 means that all the output was written.
+20. No name can make a printed line read as more lines or more words than it has.
 
 ## Other rules
 - When tied prices have pressure from both sides, the highest that leaves buyers over and the lowest that leaves sellers over stay in, and nearness to the reference decides between those two.

@@ -58,7 +58,7 @@ Two more lines are each a single word. `open` opens the book, and prints the pri
 
 The line `amend NAME QUANTITY`, as in `amend di 80`, amends an order. It prints what's then published, as any other change does.
 
-A name is any word, and a quantity is a whole number from 1. A price has up to 8 decimal places, and is within about 92 billion of zero. Blank lines and lines that begin with `#` are skipped. Lines end with LF or CR LF, and one with a CR inside it can't be read. A last line with no ending is taken as it stands, since the input can't show that it was cut short. So a feed that stops partway through `sell b 5 10.05` may leave a sell at 1.
+A name is any word that has no control character (U+0000 to U+001F, or U+007F to U+009F), and no other space or line break (U+00A0, U+1680, U+2000 to U+200A, U+2028, U+2029, U+202F, U+205F or U+3000). A line with any other name can't be read. A quantity is a whole number from 1. A price has up to 8 decimal places, and is within about 92 billion of zero. Blank lines and lines that begin with `#` are skipped. Lines end with LF or CR LF, and one with a CR inside it can't be read. A last line with no ending is taken as it stands, since the input can't show that it was cut short. So a feed that stops partway through `sell b 5 10.05` may leave a sell at 1.
 
 A file that grows during the replay is read on until nothing more is found, whether it's named or is standard input. The command doesn't then wait for more. So if it catches up with the writer, it ends there, and takes a half-written last line as it stands. For a live feed, use a pipe, as in `tail -n +1 -f FILE | tmp/main --reference 10`.
 
@@ -136,6 +136,7 @@ These hold for every book, after any adds, amends, cancels and opens. The claims
 - Which buyer an open pairs with which seller, and the order in which it lists trades and expiries. How much each order trades follows from what's proved.
 - That `Book.new` gives each book a different tag, and that a book and its copy refuse each other's later ids. Each fails by chance once in 2^63 pairs.
 - That a project that adds the library can be proved and released (test/library.sh and test/library_callers.sh).
+- That no name can make a printed line read as more lines or more words.
 - That a file that grows is read to its end (test/growing.sh).
 - That prices, opens and listings come out as their lines arrive on a pipe (test/live.sh).
 - That an add, an amend or a cancel takes about as long with many levels as with few, and an amend about as long in a long queue as in a short one (test/scaling.sh), and that large books are listed and opened quickly (test/large_open.sh).

@@ -387,7 +387,7 @@ test "a name can have other characters, and a comment can have any" with scenari
 
 // Whether some display would split a line or a word at this character, or obey it.
 fn is_disruptive(character: Char) -> Bool {
-  Int(character) is 0..=0x1f | 0x7f..=0x9f | 0xa0 | 0x1680 | 0x2000..=0x200a | 0x2028 | 0x2029
+  Int(character) is 0..=0x20 | 0x7f..=0x9f | 0xa0 | 0x1680 | 0x2000..=0x200a | 0x2028 | 0x2029
     | 0x202f | 0x205f | 0x3000
 }
 
@@ -434,11 +434,14 @@ test "whatever a name has, no printed line can be read as more lines or more wor
 
 test "each kind of line takes a name with any character but those" {
   (before, after) = each(("buy", "5 10"), ("sell", "5 market"), ("amend", "5"), ("cancel", ""))
+  var misread = List<Int>()
   for code in 0..=0xffff {
     character = Char.of(u32(code)) else continue
     is_read = (order_file.parse_line("{before} a{character}z {after}") catch _ { none }) is not none
-    expect (character, is_read) == (character, not is_disruptive(character))
+    if is_read == is_disruptive(character) { misread.push(code) }
   }
+
+  expect misread == []
 }
 
 test "a missing file or a wrong option exits with 2" with scenarios {

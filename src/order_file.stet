@@ -1,11 +1,16 @@
 // Reads the lines of an order file.
 import ./orders { Kind, Order, Price, Quantity, Side }
 
-// The file chooses a name for each order, which is any word.
+// The file chooses a name for each order. Names are printed as they are, so one can't have anything
+// that a display might split a line or a word at, or that a terminal might obey.
+pub type Name = Text where it.chars.all(c => not is_control(c) and not c.is_space())
+
+fn is_control(character: Char) -> Bool { Int(character) is 0..=0x1f | 0x7f..=0x9f }
+
 pub type Change =
-  | add(name: Text, order: Order)
-  | cancel(name: Text)
-  | amend(name: Text, quantity: Quantity)
+  | add(name: Name, order: Order)
+  | cancel(name: Name)
+  | amend(name: Name, quantity: Quantity)
 
 pub type Command = change(Change) | open | orders
 
@@ -19,6 +24,7 @@ pub table Mistake | message: Str {
   not_utf8        | "the line isn't UTF-8"
   bad_ending      | "lines have to end with LF or CR LF, and not with CR alone"
   bad_form        | "expected {forms}"
+  bad_name        | "a name can't have a control character, or any kind of space or line break"
   bad_quantity    | "the quantity has to be a whole number from 1 to 9223372036854775807"
   bad_price       | "the price has to be the word market, or {price_form}"
 }
@@ -33,13 +39,18 @@ pub fn parse_line(line: [u8]) -> Command? {
     [] => none
     ["open"] => :open
     ["orders"] => :orders
-    ["cancel", name] => :change(:cancel(name))
+    ["cancel", name] => :change(:cancel(parse_name(name)))
     ["amend", name, quantity] =>
-      :change(:amend(name, parse_quantity(quantity) else fail Mistake.bad_quantity))
-    [side, name, quantity, price] => :change(:add(name, parse_order(side, quantity, price)))
+      :change(:amend(parse_name(name), parse_quantity(quantity) else fail Mistake.bad_quantity))
+    [side, name, quantity, price] => {
+      order = parse_order(side, quantity, price)
+      :change(:add(parse_name(name), order))
+    }
     else => fail Mistake.bad_form
   }
 }
+
+fn parse_name(word: Str) -> Name { Name.of(word) else fail Mistake.bad_name }
 
 fn parse_order(side: Str, quantity: Str, price: Str) -> Order {
   Order {
