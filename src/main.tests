@@ -472,6 +472,29 @@ test "the reference can be at either end of the range" with scenarios {
   )
 }
 
+test "a quantity that isn't in digits alone is told so" with scenarios {
+  with_tool(() => {
+    run = run_command("-r 10", input: each("buy a +5 10", "buy a 1,000 10", "amend a 5.0"))
+    expect run.exit_code == 2
+    expect run.stderr.contains("digits alone") and run.stderr.contains("9223372036854775807")
+  })
+}
+
+test "a price with a comma or a long exponent is told of those" with scenarios {
+  (command, input) =
+    each(("-r 10", "buy a 5 1e0001"), ("-r 10", "buy a 5 1,000"), ("--reference 1e0001", ""))
+
+  with_tool(() => {
+    run = run_command(command, input: input)
+    expect run.exit_code == 2
+    expect run.stderr.contains(each("commas", "exponent", "8 decimal places", "92233720368"))
+  })
+}
+
+test "a quantity and an exponent can start with zeros" with scenarios {
+  expect_printed("10", "buy a 005 1e001, orders", "1: no price, 2: buy a 5 10")
+}
+
 type Places = Int where 0 <= it <= 12
 
 test "wherever a price is given, it's accepted or the message names each limit that it breaks" (
