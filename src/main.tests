@@ -520,6 +520,45 @@ test "wherever a price is given, it's accepted or the message names each limit t
   })
 }
 
+// The ways that someone might write a whole number that's in range.
+data Spelling { has_plus: Bool, has_commas: Bool, has_point: Bool, exponent_digits: ExponentDigits }
+type ExponentDigits = Int where 0 <= it <= 6
+
+fn Spelling.of(self, number: Int) -> Text {
+  var text: Text = if @has_plus { "+" } else { "" }
+  text.add(if @has_commas { number.with_commas() } else { "{number}" })
+  if @has_point { text.add(".0") }
+  if @exponent_digits > 0 { text.add("e{"0".repeat(@exponent_digits)}") }
+  text
+}
+
+test "however a number in range is written, it's accepted or the message says what's wrong with it" (
+  drawn: u32,
+  spelling: Spelling,
+) with scenarios {
+  number = spelling.of(Int(drawn) + 1)
+  with_tool(() => {
+    as_quantity =
+      run_command("-r 10", input: each("buy a {number} 10", "buy a 1 10\namend a {number}"))
+
+    if number.bytes.all(byte => byte.is_digit()) {
+      expect as_quantity.exit_code == 0
+    } else {
+      expect as_quantity.exit_code == 2 and as_quantity.stderr.contains("in digits alone")
+    }
+
+    has_comma = number.has(',')
+    has_long_exponent = spelling.exponent_digits > 3
+    for as_price in [run_command("-r {number}"), run_command("-r 10", input: "buy a 1 {number}")] {
+      expect as_price.exit_code == if has_comma or has_long_exponent { 2 } else { 0 }
+      if has_comma { expect as_price.stderr.contains("no commas") }
+      if has_long_exponent {
+        expect as_price.stderr.contains("exponent of at most three digits")
+      }
+    }
+  })
+}
+
 test "damaged input is replayed or reported, and never panics" (position: u16, new_byte: u8?)
     with scenarios {
   var input = copy sample.bytes
