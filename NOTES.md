@@ -32,7 +32,7 @@
 - Every accepted change prints a line, even if the price is the same as before. A refused one prints no price.
 - The reference price is given when the book is made. Only an open that trades moves it, to the opening price.
 - Names are compared exactly, so `a` and `A` are different orders.
-- A price may have a sign, an exponent of up to three digits or spare zeros, as in `+5`, `1e3` and `1.000000000`. One that would have to be rounded is refused.
-- `--reference` takes the same numbers as an order's price. The message that refuses either gives both the decimal places and the range.
+- A price may have a sign, an exponent of up to three digits or spare zeros, as in `+5`, `1e3` and `1.000000000`. One that has a comma, or would have to be rounded, is refused.
+- `--reference` takes the same numbers as an order's price. The message that refuses either gives the decimal places, the range, and the rules on commas and exponents.
 - If a file turns out to have been cut back during the replay, the replay stops with 2, and says that the file is busy.
 - Lost output doesn't stop the replay, and is reported when it ends. Only standard output counts, so a message that standard error can't take doesn't change the exit code.

@@ -15,7 +15,10 @@ pub type Change =
 pub type Command = change(Change) | open | orders
 
 // What `Price.read` accepts, for any message that refuses a price.
-pub const price_form = "a number with at most 8 decimal places and within 92233720368 of 0"
+pub const price_form = "a number with at most 8 decimal places and within 92233720368 of 0, "
+  + "written with no commas, and with an exponent of at most three digits if it has one"
+
+const quantity_form = "a whole number from 1 to 9223372036854775807, written in digits alone"
 
 const forms = "buy or sell with a name, a quantity and a price, amend with a name and a quantity, "
   + "cancel with a name, or open or orders alone"
@@ -25,7 +28,7 @@ pub table Mistake | message: Str {
   bad_ending      | "lines have to end with LF or CR LF, and not with CR alone"
   bad_form        | "expected {forms}"
   bad_name        | "a name can't have a control character, or any kind of space or line break"
-  bad_quantity    | "the quantity has to be a whole number from 1 to 9223372036854775807"
+  bad_quantity    | "the quantity has to be {quantity_form}"
   bad_price       | "the price has to be the word market, or {price_form}"
 }
 
