@@ -1,7 +1,7 @@
 # Notes
 
 ## Open questions about the spec
-- **Does an order keep its place when an amend makes it larger?** Here it doesn't. The ticket that asked for amends counts a lost place against cancelling and entering again, but doesn't say what an increase does. If it kept its place, the added shares would trade before shares that were entered earlier, which rule 12 forbids. So the whole order counts as entered at the amend (rule 17). The other way to keep rule 12 is to send only the added shares to the back, but one order would then have several places in a listing and in the trades.
+- **Should a name be refused for an invisible character that isn't a space?** Here it isn't, since only the characters that README.md lists are refused. But JavaScript's `\s` also splits words at U+FEFF, and a mark such as U+202E changes the direction in which the rest of a line is shown. So rule 20 holds for a display that splits at Unicode's spaces, line breaks and control characters, and not for one that also splits at U+FEFF.
 
 ## Rules that must always hold
 1. Each level's recorded quantity equals the sum of the resting orders at that level, and a price has a level only while an order rests at it. Being the reference doesn't make it one.
@@ -28,7 +28,7 @@
 ## Other rules
 - When tied prices have pressure from both sides, the highest that leaves buyers over and the lowest that leaves sellers over stay in, and nearness to the reference decides between those two.
 - Prices may be zero or negative, as they are in some markets.
-- An order file can use a name only once, even if its order was cancelled, filled or expired, so that a repeated cancel can't take away a newer order. An order that was refused doesn't use up its name.
+- An order file can use a name only once, even if its order was cancelled, filled or expired, so that a repeated cancel can't take away a newer order. So the command's memory grows with every name. An order that was refused doesn't use up its name, and if that name was taken, a later amend or cancel means the earlier order.
 - Every accepted change prints a line, even if the price is the same as before. A refused one prints no price.
 - The reference price is given when the book is made. Only an open that trades moves it, to the opening price.
 - Names are compared exactly, so `a` and `A` are different orders.

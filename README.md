@@ -136,7 +136,7 @@ These hold for every book, after any adds, amends, cancels and opens. The claims
 - Which buyer an open pairs with which seller, and the order in which it lists trades and expiries. How much each order trades follows from what's proved.
 - That `Book.new` gives each book a different tag, and that a book and its copy refuse each other's later ids. Each fails by chance once in 2^63 pairs.
 - That a project that adds the library can be proved and released (test/library.sh and test/library_callers.sh).
-- That no name can make a printed line read as more lines or more words.
+- That no name can put a control character, a space or a line break in a printed line.
 - That a file that grows is read to its end (test/growing.sh).
 - That prices, opens and listings come out as their lines arrive on a pipe (test/live.sh).
 - That an add, an amend or a cancel takes about as long with many levels as with few, and an amend about as long in a long queue as in a short one (test/scaling.sh), and that large books are listed and opened quickly (test/large_open.sh).

@@ -1,4 +1,5 @@
 # Reviews
+Nothing below is still open. The two bugs, the growing file and the forged price are fixed, and the owner has settled the other questions as the program stands.
 
 ## 2027-01-07, at 4e3bafd
 One bug was found, in the command. No wrong price, trade, rank or refusal was found.
