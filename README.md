@@ -58,7 +58,7 @@ Two more lines are each a single word. `open` opens the book, and prints the pri
 
 The line `amend NAME QUANTITY`, as in `amend di 80`, amends an order. It prints what's then published, as any other change does.
 
-A name is any word that has no control character (U+0000 to U+001F, or U+007F to U+009F), and no other space or line break (U+00A0, U+1680, U+2000 to U+200A, U+2028, U+2029, U+202F, U+205F or U+3000). A line with any other name can't be read. A quantity is a whole number from 1, written in digits alone. A price has up to 8 decimal places, and is within about 92 billion of zero. Blank lines and lines that begin with `#` are skipped. Lines end with LF or CR LF, and one with a CR inside it can't be read. A last line with no ending is taken as it stands, since the input can't show that it was cut short. So a feed that stops partway through `sell b 5 10.05` may leave a sell at 1.
+A name is any word that has no control character (U+0000 to U+001F, or U+007F to U+009F), and no other space or line break (U+00A0, U+1680, U+2000 to U+200A, U+2028, U+2029, U+202F, U+205F or U+3000). A line with any other name can't be read. A name may have other invisible characters, such as U+FEFF, at which JavaScript's `\s` splits words, and U+202E, which changes the direction of the text after it. A quantity is a whole number from 1, written in digits alone. A price has up to 8 decimal places, and is within about 92 billion of zero. Blank lines and lines that begin with `#` are skipped. Lines end with LF or CR LF, and one with a CR inside it can't be read. A last line with no ending is taken as it stands, since the input can't show that it was cut short. So a feed that stops partway through `sell b 5 10.05` may leave a sell at 1.
 
 A file that grows during the replay is read on until nothing more is found, whether it's named or is standard input. The command doesn't then wait for more. So if it catches up with the writer, it ends there, and takes a half-written last line as it stands. For a live feed, use a pipe, as in `tail -n +1 -f FILE | tmp/main --reference 10`.
 
