@@ -44,53 +44,6 @@ test "the reference can be a fraction or negative" with scenarios {
   })
 }
 
-// Commas separate the lines of `orders`, and `answer` is what's printed for the last of them.
-fn expect_answer(reference: Str, orders: Str, answer: Str) {
-  with_tool(() => {
-    run = run_command("--reference {reference}", input: orders.replace(", ", "\n"))
-    expect run.exit_code == 0
-    expect run.stdout.lines().last() == "{orders.count(",") + 1}: {answer}"
-  })
-}
-
-test "a stray order that wouldn't trade leaves the price at the reference" with scenarios {
-  orders = "buy a 1000000 market, sell b 1000000 market, buy c 1 0.01"
-  expect_answer("100", orders, "price 100 volume 1000000 imbalance 0")
-}
-
-test "the reference is published if it suits both sides, and not otherwise" with scenarios {
-  (reference, price) = each(("100", "100"), ("105", "102"))
-  expect_answer(reference, "buy a 10 102, sell b 10 98", "price {price} volume 10 imbalance 0")
-}
-
-test "pressure can pass the reference over" with scenarios {
-  expect_answer("100", "buy a 20 102, sell b 10 98", "price 102 volume 10 imbalance 10 buy")
-}
-
-test "pressure can pick the reference, beyond the levels" with scenarios {
-  (orders, side) =
-    each(("buy a 20 market, sell b 10 98", "buy"), ("sell a 20 market, buy b 10 102", "sell"))
-
-  expect_answer("100", orders, "price 100 volume 10 imbalance 10 {side}")
-}
-
-test "the reference can have less imbalance than any level" with scenarios {
-  (reference, answer) =
-    each(("100", "price 100 volume 10 imbalance 0"), ("97", "price 98 volume 10 imbalance 5 buy"))
-
-  expect_answer(reference, "buy a 10 102, buy b 5 98, sell c 10 98, sell d 5 102", answer)
-}
-
-test "a far-off order that adds volume beats the reference" with scenarios {
-  orders = "buy a 1000 market, sell b 1100 market, buy c 1 0.01"
-  expect_answer("100", orders, "price 0.01 volume 1001 imbalance 99 sell")
-}
-
-test "the reference stays in after its level goes" with scenarios {
-  (more, answer) = each(("", "no price"), (", sell d 5 99", "price 100 volume 5 imbalance 0"))
-  expect_answer("100", "buy a 10 100, sell b 10 100, buy c 5 101, cancel a, cancel b{more}", answer)
-}
-
 // Commas separate the lines of `orders`, and those that are `printed` from some line to the end.
 fn expect_printed(reference: Str, orders: Str, printed: Str, exit_code: Int = 0, stderr: Str = "") {
   with_tool(() => {
@@ -100,6 +53,45 @@ fn expect_printed(reference: Str, orders: Str, printed: Str, exit_code: Int = 0,
     expect lines[from..].join(", ") == printed
     expect run.exit_code == exit_code and run.stderr == stderr
   })
+}
+
+test "a stray order that wouldn't trade leaves the price at the reference" with scenarios {
+  orders = "buy a 1000000 market, sell b 1000000 market, buy c 1 0.01"
+  expect_printed("100", orders, "3: price 100 volume 1000000 imbalance 0")
+}
+
+test "the reference is published if it suits both sides, and not otherwise" with scenarios {
+  (reference, price) = each(("100", "100"), ("105", "102"))
+  expect_printed(reference, "buy a 10 102, sell b 10 98", "2: price {price} volume 10 imbalance 0")
+}
+
+test "pressure can pass the reference over" with scenarios {
+  expect_printed("100", "buy a 20 102, sell b 10 98", "2: price 102 volume 10 imbalance 10 buy")
+}
+
+test "pressure can pick the reference, beyond the levels" with scenarios {
+  (orders, side) =
+    each(("buy a 20 market, sell b 10 98", "buy"), ("sell a 20 market, buy b 10 102", "sell"))
+
+  expect_printed("100", orders, "2: price 100 volume 10 imbalance 10 {side}")
+}
+
+test "the reference can have less imbalance than any level" with scenarios {
+  (reference, answer) =
+    each(("100", "price 100 volume 10 imbalance 0"), ("97", "price 98 volume 10 imbalance 5 buy"))
+
+  expect_printed(reference, "buy a 10 102, buy b 5 98, sell c 10 98, sell d 5 102", "4: {answer}")
+}
+
+test "a far-off order that adds volume beats the reference" with scenarios {
+  orders = "buy a 1000 market, sell b 1100 market, buy c 1 0.01"
+  expect_printed("100", orders, "3: price 0.01 volume 1001 imbalance 99 sell")
+}
+
+test "the reference stays in after its level goes" with scenarios {
+  (more, answer) = each(("", "5: no price"), (", sell d 5 99", "6: price 100 volume 5 imbalance 0"))
+  orders = "buy a 10 100, sell b 10 100, buy c 5 101, cancel a, cancel b{more}"
+  expect_printed("100", orders, answer)
 }
 
 test "orders lists the buys and then the sells, and changes nothing" with scenarios {
@@ -286,14 +278,14 @@ test "the help names amend" with scenarios {
   })
 }
 
-test "a last line with no ending is taken as it stands" with scenarios {
+test "standard input's last line is taken as it stands if it has no ending" with scenarios {
   with_tool(() => {
     expect run_command("-r 10", input: "buy a 3 10\nsell b 5 1")
       == CommandResult { stdout: "1: no price\n2: price 1 volume 3 imbalance 2 sell\n" }
   })
 }
 
-test "so is that of a file that doesn't grow" with scenarios {
+test "a named file's last line is taken as it stands if it has no ending" with scenarios {
   with_tool(() => {
     scenarios.write_file("unended", "buy a 5 10\nsell b 5 1")
     expect run_command("-r 10 unended")
@@ -376,7 +368,8 @@ test "a name with a control character or a space stops the replay, and isn't rep
   )
 }
 
-test "a name can have other characters, and a comment can have any" with scenarios {
+test "a name can have accents, punctuation or CJK, and a comment can have control characters"
+    with scenarios {
   expect_printed(
     "10",
     "buy Zoë/7#x 5 10, sell 株 5 10, # a\u{1b}b\u{b}c, open",
@@ -432,7 +425,7 @@ test "whatever a name has, no printed line can be read as more lines or more wor
   })
 }
 
-test "each kind of line takes a name with any character but those" {
+test "each kind of line takes a name with any character but a control, a space or a line break" {
   (before, after) = each(("buy", "5 10"), ("sell", "5 market"), ("amend", "5"), ("cancel", ""))
   var misread = List<Int>()
   for code in 0..=0xffff {
@@ -465,10 +458,10 @@ test "a reference that's too far from 0 is refused with the range" with scenario
 
 test "the reference can be at either end of the range" with scenarios {
   reference = each("92233720368.54775807", "-92233720368.54775808")
-  expect_answer(
+  expect_printed(
     reference,
     "buy a 1 market, sell b 1 market",
-    "price {reference} volume 1 imbalance 0",
+    "2: price {reference} volume 1 imbalance 0",
   )
 }
 
@@ -480,7 +473,7 @@ test "a quantity that isn't in digits alone is told so" with scenarios {
   })
 }
 
-test "a price with a comma or a long exponent is told of those" with scenarios {
+test "a price with a comma or a long exponent is told how to write one" with scenarios {
   (command, input) =
     each(("-r 10", "buy a 5 1e0001"), ("-r 10", "buy a 5 1,000"), ("--reference 1e0001", ""))
 
@@ -772,8 +765,10 @@ test "the command prints what the model does" (lines: List<Line>, reference: Tic
 }
 
 // Generated lists are mostly short, and seldom cancel an order from among many.
-test "it does so over a long file, which ends by cancelling every name" (seed: u64, reference: Tick)
-    with scenarios {
+test "the command prints what the model does over a long file that ends by cancelling every name" (
+  seed: u64,
+  reference: Tick,
+) with scenarios {
   name_count = 60
   has_opens = each(false, true)
   has_amends = each(false, true)

@@ -193,7 +193,7 @@ test "the book agrees with the model after every step" (steps: List<Step>, refer
 }
 
 // Generated lists are mostly short, and seldom empty a book that was once full.
-test "they agree over a long auction, in which every order is cancelled in the end" {
+test "the book agrees with the model over a long auction that ends by cancelling every order" {
   opens_every = each(25, 1000)
   has_amends = each(false, true)
   var rng = random.new(each(0..10)), steps = List<Step>()
