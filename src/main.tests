@@ -1,8 +1,5 @@
 // These tests run the real main on a simulated machine.
-import random
 import server/scenarios { CommandResult, becomes_true, run_command, start_command }
-import ./model { Model }
-import ./orders { Kind, Order, Side }
 
 const sample = """
   # A comment, and then a blank line.
@@ -24,7 +21,7 @@ const sample_prices = """
 
   """
 
-fn with_tool(scene: fn()) {
+pub fn with_tool(scene: fn()) {
   scenarios.run(main, autostart: false, files: [("orders", sample)], scene)
 }
 
@@ -597,223 +594,5 @@ test "each change is answered before the next line comes" with scenarios {
     expect process.exit_code() is none
     process.close_input()
     expect process.wait_for_exit(1s) == 1 and process.stdout() == printed
-  })
-}
-
-// The rest compares all that the command prints with the slow model. The expected text is put
-// together here, without the command's own parser, names or wording.
-
-// Few prices make ties common. Some are printed otherwise than they're written.
-table Tick | price: Price | written: Str | printed: Str {
-  negative | -0.5         | "-0.50"      | "-0.5"
-  zero     | 0            | "0"          | "0"
-  least    | 0.00000001   | "0.00000001" | "0.00000001"
-  ten      | 10           | "10"         | "10"
-  padded   | 10           | "10.00"      | "10"
-  fraction | 10.05        | "10.05"      | "10.05"
-  hundred  | 100          | "100"        | "100"
-}
-
-table Lots | quantity: Int {
-  one      | 1
-  two      | 2
-  three    | 3
-  huge     | Int.max_value() - 3  // This leaves its side room for only a few more.
-}
-
-// The first few names are those that could be mistaken for each other, or for the format's words.
-const odd_names: List<Text> = [
-  "a", "A", "aa", "é", "amend", "cancel", "market", "open", "orders", "#a", "1", "01",
-]
-
-fn name_of(number: Int) -> Text { odd_names.get(number) else "order{number}" }
-
-// A name is given by its number, and an order with no tick is a market order.
-type Line =
-  | add(name: u8, Side, Lots, Tick?)
-  | cancel(name: u8)
-  | amend(name: u8, Lots)
-  | open
-  | orders
-  | comment
-  | blank
-
-fn written(line: Line, name_count: Int) -> Text {
-  match line {
-    :add(name, side, lots, tick) =>
-      "{side.name} {name_of(Int(name) % name_count)} {lots.quantity} {tick?.written else "market"}"
-    :cancel(name) => "cancel {name_of(Int(name) % name_count)}"
-    :amend(name, lots) => "amend {name_of(Int(name) % name_count)} {lots.quantity}"
-    :open => "open"
-    :orders => "orders"
-    :comment => "# cancel a"
-    :blank => ""
-  }
-}
-
-// The model's orders are kept under the positions of their names.
-type ModelReplay { model: Model, names: List<Text> = [] }
-
-// Makes the line's change, or returns why it's refused.
-fn ModelReplay.refusal_of(edit self, line: Line, name_count: Int) -> Text? {
-  match line {
-    :add(number, side, lots, tick) => {
-      name = name_of(Int(number) % name_count)
-      if @names.has(name) { return "an earlier order has that name" }
-      if i128(@model.total(side, _ => true)) + lots.quantity > Int.max_value() {
-        return "that side's total quantity would be too large"
-      }
-
-      kind: Kind = if tick is some(limit) { :limit(limit.price) } else { :market }
-      @model.resting[@names.size] = Order { side, quantity: lots.quantity, kind }
-      @names.push(name)
-    }
-    :cancel(number) => {
-      arrival = @names.find(name_of(Int(number) % name_count))
-      if @model.remove(arrival else @names.size) is none {
-        return "the order is unknown, or is already cancelled, filled or expired"
-      }
-    }
-    :amend(number, lots) => {
-      arrival = @names.find(name_of(Int(number) % name_count))
-      return match try @model.amend(arrival else @names.size, lots.quantity) {
-        :not_resting => "the order is unknown, or is already cancelled, filled or expired"
-        :too_much_quantity => "that side's total quantity would be too large"
-      }
-    }
-    :open | :orders | :comment | :blank => {}
-  }
-
-  none
-}
-
-// What's printed for a line that wasn't refused. An open is carried out here.
-fn ModelReplay.answer(edit self, line: Line) -> List<Text> {
-  match line {
-    :add(_, _, _, _) | :cancel(_) | :amend(_, _) => [published(@model)]
-    :open => @open() + [published(@model)]
-    :orders => @listing()
-    :comment | :blank => []
-  }
-}
-
-fn ModelReplay.open(edit self) -> List<Text> {
-  opening = @model.open()
-  var lines: List<Text> = [
-    match opening.quote {
-      some(q) => "open price {as_printed(q.price)} volume {min(q.demand, q.supply)}"
-      none => "open no trade"
-    },
-  ]
-
-  for (buyer, seller, quantity) in opening.trades {
-    lines.push("trade {@names[buyer]} {@names[seller]} {quantity}")
-  }
-
-  for (arrival, order) in opening.expired {
-    lines.push("expired {@names[arrival]} {order.quantity}")
-  }
-
-  lines
-}
-
-fn ModelReplay.listing(self) -> List<Text> {
-  if @model.resting.is_empty() { return ["no orders"] }
-  (@model.ranked(:buy) + @model.ranked(:sell)).map(arrival => {
-    order = @model.resting[arrival]
-    price = if order.kind is :limit(limit) { as_printed(limit) } else { "market" }
-    "{order.side.name} {@names[arrival]} {order.quantity} {price}"
-  })
-}
-
-fn as_printed(price: Price) -> Text {
-  Tick.all.first_where(tick => tick.price == price)?.printed else panic("prices are ticks")
-}
-
-fn published(model: Model) -> Text {
-  quote = model.indicative() else return "no price"
-  price = as_printed(quote.price)
-  surplus = quote.demand - quote.supply
-  side = if surplus > 0 { " buy" } else if surplus < 0 { " sell" } else { "" }
-  "price {price} volume {min(quote.demand, quote.supply)} imbalance {surplus.abs()}{side}"
-}
-
-fn modeled(lines: [Line], reference: Tick, name_count: Int) -> CommandResult {
-  var expected = ModelReplay { model: Model { reference: reference.price } }
-  var stdout = "", stderr = ""
-  for index, line in lines {
-    if expected.refusal_of(line, name_count) is some(reason) {
-      stderr.add("opening-price: line {index + 1}: refused: {reason}\n")
-    } else {
-      for text in expected.answer(line) { stdout.add("{index + 1}: {text}\n") }
-    }
-  }
-
-  CommandResult { exit_code: if stderr.is_empty() { 0 } else { 1 }, stdout, stderr }
-}
-
-fn expect_as_modeled(lines: [Line], reference: Tick, name_count: Int) {
-  input = lines.map(line => "{written(line, name_count)}\n").join("")
-  with_tool(() => {
-    expect run_command("-r {reference.written}", input: input)
-      == modeled(lines, reference, name_count)
-  })
-}
-
-test "the command prints what the model does" (lines: List<Line>, reference: Tick) with scenarios {
-  expect_as_modeled(lines, reference, name_count: odd_names.size)
-}
-
-// Generated lists are mostly short, and seldom cancel an order from among many.
-test "the command prints what the model does over a long file that ends by cancelling every name" (
-  seed: u64,
-  reference: Tick,
-) with scenarios {
-  name_count = 60
-  has_opens = each(false, true)
-  has_amends = each(false, true)
-  var rng = random.new(seed), lines = List<Line>()
-  for _ in 0..150 {
-    name = u8(rng.below(name_count))
-    side = Side.all[rng.below(2)]
-    lots = if rng.below(30) == 0 { Lots.huge } else { Lots.all[rng.below(3)] }
-    lines.push(match rng.below(10) {
-      0 => :add(name, side, lots, none)
-      1..=5 => :add(name, side, lots, Tick.all[rng.below(Tick.all.size)])
-      else => :cancel(name)
-    })
-
-    if has_amends { lines.push(:amend(u8(rng.below(name_count)), lots)) }
-    if rng.below(20) == 0 { lines.push(:orders) }
-    if has_opens and rng.below(20) == 0 { lines.push(:open) }
-  }
-
-  for name in 0..name_count { lines.push(:cancel(u8(name))) }
-  expect_as_modeled(lines, reference, name_count)
-}
-
-table Ending | characters: Str {
-  lf         | "\n"
-  cr_lf      | "\r\n"
-  cr         | "\r"
-}
-
-// Each line is indented, so that a CR and a blank line's LF don't make one ending.
-test "however its lines end, a file is replayed in full or the replay says where it stopped" (
-  ended: List<(Line, Ending)>,
-) with scenarios {
-  name_count = odd_names.size
-  input = ended.map(((line, ending)) => " {written(line, name_count)}{ending.characters}").join("")
-  lines = ended.map(((line, _)) => line)
-  with_tool(() => {
-    run = run_command("-r 10", input: input)
-    if run == modeled(lines, :ten, name_count) { return }
-
-    // Only a CR alone may stop it, and all that came before is answered.
-    first_cr = ended.find_where(((_, ending)) => ending == :cr)
-    expect first_cr is some(at)
-      and run.exit_code == 2
-      and run.stdout == modeled(lines[..at], :ten, name_count).stdout
-      and run.stderr.contains("line {at + 1}: ")
   })
 }
