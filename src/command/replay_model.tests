@@ -29,7 +29,10 @@ const odd_names: List<Text> = [
   "a", "A", "aa", "é", "amend", "cancel", "market", "open", "orders", "#a", "1", "01",
 ]
 
-fn name_of(number: Int) -> Text { odd_names.get(number) else "order{number}" }
+fn nth_name(number: u8, name_count: Int) -> Text {
+  index = Int(number) % name_count
+  odd_names.get(index) else "order{index}"
+}
 
 // A name is given by its number, and an order with no tick is a market order.
 type Line =
@@ -44,9 +47,9 @@ type Line =
 fn written(line: Line, name_count: Int) -> Text {
   match line {
     :add(name, side, lots, tick) =>
-      "{side.name} {name_of(Int(name) % name_count)} {lots.quantity} {tick?.written else "market"}"
-    :cancel(name) => "cancel {name_of(Int(name) % name_count)}"
-    :amend(name, lots) => "amend {name_of(Int(name) % name_count)} {lots.quantity}"
+      "{side.name} {nth_name(name, name_count)} {lots.quantity} {tick?.written else "market"}"
+    :cancel(name) => "cancel {nth_name(name, name_count)}"
+    :amend(name, lots) => "amend {nth_name(name, name_count)} {lots.quantity}"
     :open => "open"
     :orders => "orders"
     :comment => "# cancel a"
@@ -57,46 +60,53 @@ fn written(line: Line, name_count: Int) -> Text {
 // The model's orders are kept under the positions of their names.
 type ModelReplay { model: Model, names: List<Text> = [] }
 
-// Makes the line's change, or returns why it's refused.
-fn ModelReplay.refusal_of(edit self, line: Line, name_count: Int) -> Text? {
-  match line {
-    :add(number, side, lots, tick) => {
-      name = name_of(Int(number) % name_count)
-      if @names.has(name) { return "an earlier order has that name" }
-      if i128(@model.total(side, _ => true)) + lots.quantity > Int.max_value() {
-        return "that side's total quantity would be too large"
-      }
-
-      kind: Kind = if tick is some(limit) { :limit(limit.price) } else { :market }
-      @model.resting[@names.size] = Order { side, quantity: lots.quantity, kind }
-      @names.push(name)
-    }
-    :cancel(number) => {
-      arrival = @names.find(name_of(Int(number) % name_count))
-      if @model.remove(arrival else @names.size) is none {
-        return "the order is unknown, or is already cancelled, filled or expired"
-      }
-    }
-    :amend(number, lots) => {
-      arrival = @names.find(name_of(Int(number) % name_count))
-      return match try @model.amend(arrival else @names.size, lots.quantity) {
-        :not_resting => "the order is unknown, or is already cancelled, filled or expired"
-        :too_much_quantity => "that side's total quantity would be too large"
-      }
-    }
-    :open | :orders | :comment | :blank => {}
-  }
-
-  none
+table Refused | reason: Str {
+  name_taken  | "an earlier order has that name"
+  not_resting | "the order is unknown, or is already cancelled, filled or expired"
+  no_room     | "that side's total quantity would be too large"
 }
 
-// What's printed for a line that wasn't refused. An open is carried out here.
-fn ModelReplay.answer(edit self, line: Line) -> List<Text> {
+// Does what the line says, and returns what's printed for it. It fails if that's refused.
+fn ModelReplay.carry_out(edit self, line: Line, name_count: Int) -> List<Text> {
   match line {
-    :add(_, _, _, _) | :cancel(_) | :amend(_, _) => [published(@model)]
-    :open => @open() + [published(@model)]
-    :orders => @listing()
-    :comment | :blank => []
+    :add(number, side, lots, tick) => {
+      kind: Kind = if tick is some(limit) { :limit(limit.price) } else { :market }
+      @add(nth_name(number, name_count), Order { side, quantity: lots.quantity, kind })
+    }
+    :cancel(number) => @cancel(nth_name(number, name_count))
+    :amend(number, lots) => @amend(nth_name(number, name_count), lots.quantity)
+    :open => {
+      opened = @open()
+      return opened + [@price_line()]
+    }
+    :orders => return @listing()
+    :comment | :blank => return []
+  }
+
+  [@price_line()]
+}
+
+fn ModelReplay.add(edit self, name: Text, order: Order) {
+  if @names.has(name) { fail Refused.name_taken }
+  if i128(@model.total(order.side, _ => true)) + order.quantity > Int.max_value() {
+    fail Refused.no_room
+  }
+
+  @model.resting[@names.size] = order
+  @names.push(name)
+}
+
+fn ModelReplay.cancel(edit self, name: Text) {
+  arrival = @names.find(name) else fail Refused.not_resting
+  if @model.remove(arrival) is none { fail Refused.not_resting }
+}
+
+fn ModelReplay.amend(edit self, name: Text, quantity: Int) {
+  arrival = @names.find(name) else fail Refused.not_resting
+  match @model.amend(arrival, quantity) {
+    some(:not_resting) => fail Refused.not_resting
+    some(:too_much_quantity) => fail Refused.no_room
+    none => {}
   }
 }
 
@@ -129,27 +139,28 @@ fn ModelReplay.listing(self) -> List<Text> {
   })
 }
 
-fn as_printed(price: Price) -> Text {
-  Tick.all.first_where(tick => tick.price == price)?.printed else panic("prices are ticks")
-}
-
-fn published(model: Model) -> Text {
-  quote = model.indicative() else return "no price"
+fn ModelReplay.price_line(self) -> Text {
+  quote = @model.indicative() else return "no price"
   price = as_printed(quote.price)
   surplus = quote.demand - quote.supply
   side = if surplus > 0 { " buy" } else if surplus < 0 { " sell" } else { "" }
   "price {price} volume {min(quote.demand, quote.supply)} imbalance {surplus.abs()}{side}"
 }
 
+fn as_printed(price: Price) -> Text {
+  Tick.all.first_where(tick => tick.price == price)?.printed else panic("prices are ticks")
+}
+
 fn modeled(lines: [Line], reference: Tick, name_count: Int) -> CommandResult {
   var expected = ModelReplay { model: Model { reference: reference.price } }
   var stdout = "", stderr = ""
   for index, line in lines {
-    if expected.refusal_of(line, name_count) is some(reason) {
-      stderr.add("opening-price: line {index + 1}: refused: {reason}\n")
-    } else {
-      for text in expected.answer(line) { stdout.add("{index + 1}: {text}\n") }
+    printed = expected.carry_out(line, name_count) catch refused {
+      stderr.add("opening-price: line {index + 1}: refused: {refused.reason}\n")
+      continue
     }
+
+    for text in printed { stdout.add("{index + 1}: {text}\n") }
   }
 
   CommandResult { exit_code: if stderr.is_empty() { 0 } else { 1 }, stdout, stderr }
