@@ -1,4 +1,5 @@
-// These tests run the real main on a simulated machine.
+// Runs the real main on a simulated machine. These tests are of its options, input and exit codes,
+// and those in command/ use the same helpers to try what it prints.
 import server/scenarios { CommandResult, becomes_true, run_command, start_command }
 
 const sample = """
@@ -25,24 +26,14 @@ pub fn with_tool(scene: fn()) {
   scenarios.run(main, autostart: false, files: [("orders", sample)], scene)
 }
 
-test "a price is printed after each change, from a file or standard input" with scenarios {
-  with_tool(() => {
-    expect run_command("--reference 10 orders") == CommandResult { stdout: sample_prices }
-    expect run_command("-r 10", input: sample) == CommandResult { stdout: sample_prices }
-    expect run_command("-r 10 -", input: sample) == CommandResult { stdout: sample_prices }
-    expect run_command("-r 10", input: "") == CommandResult {}
-  })
-}
-
-test "the reference can be a fraction or negative" with scenarios {
-  with_tool(() => {
-    expect run_command("-r -0.25", input: "buy a 1 market\r\nsell b 3 market")
-      == CommandResult { stdout: "1: no price\n2: price -0.25 volume 1 imbalance 2 sell\n" }
-  })
-}
-
 // Commas separate the lines of `orders`, and those that are `printed` from some line to the end.
-fn expect_printed(reference: Str, orders: Str, printed: Str, exit_code: Int = 0, stderr: Str = "") {
+pub fn expect_printed(
+  reference: Str,
+  orders: Str,
+  printed: Str,
+  exit_code: Int = 0,
+  stderr: Str = "",
+) {
   with_tool(() => {
     run = run_command("--reference {reference}", input: orders.replace(", ", "\n"))
     lines = run.stdout.lines()
@@ -52,226 +43,12 @@ fn expect_printed(reference: Str, orders: Str, printed: Str, exit_code: Int = 0,
   })
 }
 
-test "a stray order that wouldn't trade leaves the price at the reference" with scenarios {
-  orders = "buy a 1000000 market, sell b 1000000 market, buy c 1 0.01"
-  expect_printed("100", orders, "3: price 100 volume 1000000 imbalance 0")
-}
-
-test "the reference is published if it suits both sides, and not otherwise" with scenarios {
-  (reference, price) = each(("100", "100"), ("105", "102"))
-  expect_printed(reference, "buy a 10 102, sell b 10 98", "2: price {price} volume 10 imbalance 0")
-}
-
-test "pressure can pass the reference over" with scenarios {
-  expect_printed("100", "buy a 20 102, sell b 10 98", "2: price 102 volume 10 imbalance 10 buy")
-}
-
-test "pressure can pick the reference, beyond the levels" with scenarios {
-  (orders, side) =
-    each(("buy a 20 market, sell b 10 98", "buy"), ("sell a 20 market, buy b 10 102", "sell"))
-
-  expect_printed("100", orders, "2: price 100 volume 10 imbalance 10 {side}")
-}
-
-test "the reference can have less imbalance than any level" with scenarios {
-  (reference, answer) =
-    each(("100", "price 100 volume 10 imbalance 0"), ("97", "price 98 volume 10 imbalance 5 buy"))
-
-  expect_printed(reference, "buy a 10 102, buy b 5 98, sell c 10 98, sell d 5 102", "4: {answer}")
-}
-
-test "a far-off order that adds volume beats the reference" with scenarios {
-  orders = "buy a 1000 market, sell b 1100 market, buy c 1 0.01"
-  expect_printed("100", orders, "3: price 0.01 volume 1001 imbalance 99 sell")
-}
-
-test "the reference stays in after its level goes" with scenarios {
-  (more, answer) = each(("", "5: no price"), (", sell d 5 99", "6: price 100 volume 5 imbalance 0"))
-  orders = "buy a 10 100, sell b 10 100, buy c 5 101, cancel a, cancel b{more}"
-  expect_printed("100", orders, answer)
-}
-
-test "orders lists the buys and then the sells, and changes nothing" with scenarios {
-  expect_printed(
-    "10",
-    "orders, sell a 2 10.50, buy b 1 -1, sell c 3 market, buy d 4 9, orders, cancel c, orders",
-    "1: no orders, 2: no price, 3: no price, 4: price -1 volume 1 imbalance 2 sell, "
-      + "5: price 9 volume 3 imbalance 1 buy, "
-      + "6: buy d 4 9, 6: buy b 1 -1, 6: sell c 3 market, 6: sell a 2 10.5, 7: no price, "
-      + "8: buy d 4 9, 8: buy b 1 -1, 8: sell a 2 10.5",
-  )
-}
-
-test "an open trades down both sides in rank order" with scenarios {
-  expect_printed(
-    "10",
-    "buy ann 300 10.10, sell bob 200 10, sell cy 100 market, buy di 150 10.05, "
-      + "sell eve 250 10.05, orders, open, orders",
-    "5: price 10.05 volume 450 imbalance 100 sell, 6: buy ann 300 10.1, 6: buy di 150 10.05, "
-      + "6: sell cy 100 market, 6: sell bob 200 10, 6: sell eve 250 10.05, "
-      + "7: open price 10.05 volume 450, 7: trade ann cy 100, 7: trade ann bob 200, "
-      + "7: trade di eve 150, 7: no price, 8: sell eve 100 10.05",
-  )
-}
-
-test "arrival decides who trades, also after a cancel" with scenarios {
-  expect_printed(
-    "10",
-    "buy d 5 10, buy c 5 10, buy b 5 10, buy a 5 10, cancel d, sell s 7 10, open, orders",
-    "7: open price 10 volume 7, 7: trade c s 5, 7: trade b s 2, 7: no price, "
-      + "8: buy b 3 10, 8: buy a 5 10",
-  )
-}
-
-test "market orders go first, and what's left of them expires" with scenarios {
-  expect_printed(
-    "100",
-    "buy a 5 101, buy b 10 market, buy c 10 market, sell s 4 99, open, orders",
-    "5: open price 101 volume 4, 5: trade b s 4, 5: expired b 6, 5: expired c 10, 5: no price, "
-      + "6: buy a 5 101",
-  )
-}
-
-test "if nothing trades, the reference stays" with scenarios {
-  expect_printed(
-    "10",
-    "buy a 5 market, buy b 5 9, open, cancel b, orders, open, buy c 1 market, sell d 1 market",
-    "3: open no trade, 3: expired a 5, 3: no price, 4: no price, 5: no orders, 6: open no trade, "
-      + "6: no price, 7: no price, 8: price 10 volume 1 imbalance 0",
-  )
-}
-
-test "a filled order is gone, and a partly filled one can be cancelled" with scenarios {
-  stderr = """
-    opening-price: line 4: refused: the order is unknown, or is already cancelled, filled or expired
-    opening-price: line 5: refused: an earlier order has that name
-
-    """
-
-  expect_printed(
-    "10",
-    "buy a 5 10, sell b 8 10, open, cancel a, buy a 1 10, buy c 9 10, cancel b, orders",
-    "3: open price 10 volume 5, 3: trade a b 5, 3: no price, "
-      + "6: price 10 volume 3 imbalance 6 buy, 7: no price, 8: buy c 9 10",
-    exit_code: 1,
-    stderr: stderr,
-  )
-}
-
-test "a remainder keeps its rank, and the reference moves" with scenarios {
-  expect_printed(
-    "100",
-    "buy a 10 105, sell b 4 105, open, buy c 5 105, sell d 7 105, open, cancel c, "
-      + "buy e 1 market, sell f 1 market",
-    "6: open price 105 volume 7, 6: trade a d 6, 6: trade c d 1, 6: no price, 7: no price, "
-      + "8: no price, 9: price 105 volume 1 imbalance 0",
-  )
-}
-
-test "an open makes room, and open and orders can still be names" with scenarios {
-  most = 9223372036854775807
-  expect_printed(
-    "10",
-    "buy open {most} market, sell orders {most} 10, open, buy c {most} 10",
-    "3: open price 10 volume {most}, 3: trade open orders {most}, 3: no price, 4: no price",
-  )
-}
-
-test "open with more words stops the replay, and the message names each kind of line"
-    with scenarios {
-  expect_printed(
-    "10",
-    "buy a 5 10, sell b 5 10, open now, orders",
-    "1: no price, 2: price 10 volume 5 imbalance 0",
-    exit_code: 2,
-    stderr: "opening-price: line 3: expected buy or sell with a name, a quantity and a price, "
-      + "amend with a name and a quantity, cancel with a name, or open or orders alone\n",
-  )
-}
-
-test "an amend publishes once, whether it's to less, to more or to the same" with scenarios {
-  expect_printed(
-    "10",
-    "buy a 300 10.10, sell b 200 10, amend a 100, amend a 250, amend a 250, orders",
-    "3: price 10 volume 100 imbalance 100 sell, 4: price 10.1 volume 200 imbalance 50 buy, "
-      + "5: price 10.1 volume 200 imbalance 50 buy, 6: buy a 250 10.1, 6: sell b 200 10",
-  )
-}
-
-test "an order that's made smaller keeps its place" with scenarios {
-  expect_printed(
-    "10",
-    "buy a 5 10, buy b 5 10, amend a 2, sell s 4 10, open, orders",
-    "4: price 10 volume 4 imbalance 3 buy, 5: open price 10 volume 4, 5: trade a s 2, "
-      + "5: trade b s 2, 5: no price, 6: buy b 3 10",
-  )
-}
-
-test "shares that an amend adds don't trade before those that came earlier" with scenarios {
-  expect_printed(
-    "10",
-    "buy a 1 10, buy b 5 10, amend a 100, buy c 5 10, sell s 8 10, open, orders",
-    "6: open price 10 volume 8, 6: trade b s 5, 6: trade a s 3, 6: no price, "
-      + "7: buy a 97 10, 7: buy c 5 10",
-  )
-}
-
-test "after a partial fill, an order grows if it's amended to more than is left" with scenarios {
-  (quantity, listing) =
-    each((6, "6: buy a 6 10, 6: buy b 5 10"), (7, "6: buy b 5 10, 6: buy a 7 10"))
-
-  orders = "buy a 10 10, buy b 5 10, sell s 4 10, open, amend a {quantity}, orders"
-  expect_printed("10", orders, listing)
-}
-
-test "a market order can be amended" with scenarios {
-  expect_printed(
-    "100",
-    "buy a 10 market, sell s 4 99, sell t 6 101, amend a 3, amend a 12, open",
-    "4: price 99 volume 3 imbalance 1 sell, 5: price 101 volume 10 imbalance 2 buy, "
-      + "6: open price 101 volume 10, 6: trade a s 4, 6: trade a t 6, 6: expired a 2, 6: no price",
-  )
-}
-
-test "an amend sets what's left after an open, and is refused if nothing is" with scenarios {
-  reason = "refused: the order is unknown, or is already cancelled, filled or expired"
-  expect_printed(
-    "10",
-    "buy a 10 10, sell b 4 10, open, amend a 7, amend b 1, orders, cancel a, amend a 1, "
-      + "amend x 1, buy x 1 10",
-    "4: no price, 6: buy a 7 10, 7: no price, 10: no price",
-    exit_code: 1,
-    stderr: [5, 8, 9].map(line => "opening-price: line {line}: {reason}\n").join(""),
-  )
-}
-
-test "an amend is refused until its side has room" with scenarios {
-  most = 9223372036854775807
-  expect_printed(
-    "10",
-    "buy a {most - 1} 10, buy b 1 9, amend a {most}, cancel b, amend a {most}, orders",
-    "4: no price, 5: no price, 6: buy a {most} 10",
-    exit_code: 1,
-    stderr: "opening-price: line 3: refused: that side's total quantity would be too large\n",
-  )
-}
-
-test "an amend that can't be read stops the replay" with scenarios {
-  (line, mistake): (Str, Mistake) =
-    each(("amend a 0", :bad_quantity), ("amend a", :bad_form), ("amend a 5 10", :bad_form))
-
-  expect_printed(
-    "10",
-    "buy a 5 10, {line}, orders",
-    "1: no price",
-    exit_code: 2,
-    stderr: "opening-price: line 2: {mistake.message}\n",
-  )
-}
-
-test "the help names amend" with scenarios {
+test "a price is printed after each change, from a file or standard input" with scenarios {
   with_tool(() => {
-    expect run_command("--help").stdout.contains("amend NAME QUANTITY")
+    expect run_command("--reference 10 orders") == CommandResult { stdout: sample_prices }
+    expect run_command("-r 10", input: sample) == CommandResult { stdout: sample_prices }
+    expect run_command("-r 10 -", input: sample) == CommandResult { stdout: sample_prices }
+    expect run_command("-r 10", input: "") == CommandResult {}
   })
 }
 
@@ -333,6 +110,18 @@ test "a line that can't be read stops the replay" with scenarios {
       stderr: "opening-price: line 2: {Mistake.bad_quantity.message}\n",
     }
   })
+}
+
+test "open with more words stops the replay, and the message names each kind of line"
+    with scenarios {
+  expect_printed(
+    "10",
+    "buy a 5 10, sell b 5 10, open now, orders",
+    "1: no price, 2: price 10 volume 5 imbalance 0",
+    exit_code: 2,
+    stderr: "opening-price: line 3: expected buy or sell with a name, a quantity and a price, "
+      + "amend with a name and a quantity, cancel with a name, or open or orders alone\n",
+  )
 }
 
 test "orders aren't lost in a comment that ends with a carriage return alone" with scenarios {
@@ -434,6 +223,13 @@ test "each kind of line takes a name with any character but a control, a space o
   expect misread == []
 }
 
+test "the reference can be a fraction or negative" with scenarios {
+  with_tool(() => {
+    expect run_command("-r -0.25", input: "buy a 1 market\r\nsell b 3 market")
+      == CommandResult { stdout: "1: no price\n2: price -0.25 volume 1 imbalance 2 sell\n" }
+  })
+}
+
 test "a missing file or a wrong option exits with 2" with scenarios {
   with_tool(() => {
     expect run_command("-r 10 x")
@@ -441,6 +237,12 @@ test "a missing file or a wrong option exits with 2" with scenarios {
     expect run_command("orders").exit_code == 2
     expect run_command("-r soon orders").exit_code == 2
     expect run_command("--help").stdout.contains("usage")
+  })
+}
+
+test "the help names amend" with scenarios {
+  with_tool(() => {
+    expect run_command("--help").stdout.contains("amend NAME QUANTITY")
   })
 }
 
