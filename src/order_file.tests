@@ -1,3 +1,5 @@
+import ./helpers { is_disruptive }
+
 expect parse_line("buy b1 100 10.05")
   == :change(:add("b1", Order { side: :buy, quantity: 100, kind: :limit(10.05) }))
 
@@ -30,6 +32,18 @@ test "each kind of mistake is named" {
 test "a carriage return is a mistake inside a line, but not at either end" {
   expect parse_line(each("# x\rcancel a", "cancel a\rcancel b", "cancel\ra")) fails :bad_ending
   expect parse_line(each("cancel a\r", "\rcancel a")) == :change(:cancel("a"))
+}
+
+test "each kind of line takes a name with any character but a control, a space or a line break" {
+  (before, after) = each(("buy", "5 10"), ("sell", "5 market"), ("amend", "5"), ("cancel", ""))
+  var misread = List<Int>()
+  for code in 0..=0xffff {
+    character = Char.of(u32(code)) else continue
+    is_read = (parse_line("{before} a{character}z {after}") catch _ { none }) is not none
+    if is_read == is_disruptive(character) { misread.push(code) }
+  }
+
+  expect misread == []
 }
 
 test "a quantity is a whole number that's at least 1, and fits" {
