@@ -1,6 +1,4 @@
-fn limit(side: Side, quantity: Int, price: Price) -> Order {
-  Order { side, quantity, kind: :limit(price) }
-}
+import ./src/helpers { limit, market }
 
 test "a cancel takes away only its own order" {
   var book = Book.new(10)
@@ -87,8 +85,6 @@ test "an order that would overflow its side is refused until there's room" {
   book.cancel(huge)
   _ = book.add(limit(:buy, 1, 11))
 }
-
-fn market(side: Side, quantity: Int) -> Order { Order { side, quantity, kind: :market } }
 
 fn published(orders: [Order], reference: Price) -> Quote? {
   var book = Book.new(reference)

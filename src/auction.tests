@@ -1,10 +1,11 @@
-import ./orders { Order, Side }
+import ./helpers { SmallQuantity, limit, market }
+import ./orders { Side }
 
-type Tick = Int where 0 <= it <= 12
-type Lots = Int where 1 <= it <= 3
+// There are enough of these for a tree with several layers of branches.
+type LevelPrice = Int where 0 <= it <= 12
 
 // Adds up the demand and supply at a price from scratch.
-fn quote_at(depth: Depth, price: Price) -> Quote {
+fn summed_quote(depth: Depth, price: Price) -> Quote {
   Quote {
     price,
     demand: depth.market.buy + depth.levels().filter(l => l.price >= price).sum(l => l.totals.buy),
@@ -13,13 +14,12 @@ fn quote_at(depth: Depth, price: Price) -> Quote {
   }
 }
 
-fn depth_of(placed: [(Side, Lots, Tick?)]) -> Depth {
+fn depth_of(placed: [(Side, SmallQuantity, LevelPrice?)]) -> Depth {
   var depth = Depth.new()
-  for (side, quantity, tick) in placed {
-    depth.add(Order {
-      side,
-      quantity,
-      kind: if tick is some(n) { :limit(Price(n)) } else { :market },
+  for (side, quantity, price) in placed {
+    depth.add(match price {
+      some(whole) => limit(side, quantity, Price(whole))
+      none => market(side, quantity)
     })
   }
 
@@ -27,23 +27,23 @@ fn depth_of(placed: [(Side, Lots, Tick?)]) -> Depth {
 }
 
 test "a quote is found at any price: on a level, between two or beyond them all" (
-  placed: List<(Side, Lots, Tick?)>,
+  placed: List<(Side, SmallQuantity, LevelPrice?)>,
 ) {
   depth = depth_of(placed)
   for halves in -1..=25 {
     price = Price(halves).div(2, :down)
-    expect find_quote(depth, price) == quote_at(depth, price)
+    expect find_quote(depth, price) == summed_quote(depth, price)
   }
 }
 
 test "the search ends at the price that beats all the others, of the levels and the reference" (
-  placed: List<(Side, Lots, Tick?)>,
-  reference: Tick,
+  placed: List<(Side, SmallQuantity, LevelPrice?)>,
+  reference: LevelPrice,
 ) {
   depth = depth_of(placed)
-  var expected = quote_at(depth, Price(reference))
+  var expected = summed_quote(depth, Price(reference))
   for level in depth.levels() {
-    quote = quote_at(depth, level.price)
+    quote = summed_quote(depth, level.price)
     if quote.beats(expected, Price(reference)) { expected = quote }
   }
 

@@ -1,6 +1,4 @@
-fn limit(side: Side, quantity: Int, price: Price) -> Order {
-  Order { side, quantity, kind: :limit(price) }
-}
+import ./helpers { limit, market }
 
 test "levels are kept in order of price, with both sides at each" {
   var depth = Depth.new()
@@ -29,7 +27,7 @@ test "a level goes when both of its sides are empty" {
 }
 
 test "market orders make no level" {
-  order = Order { side: each(Side.all), quantity: 4, kind: :market }
+  order = market(each(Side.all), 4)
   var depth = Depth.new()
   depth.add(order)
   expect depth.levels().is_empty() and depth.quantity(order.side, :market) == 4

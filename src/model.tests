@@ -2,6 +2,7 @@
 import maps
 import random
 import ../opening_price { Book, Opening, OrderId, Refusal, Remainder, Trade }
+import ./helpers { SmallQuantity, limit, market }
 import ./orders { Kind, Order, Price, Side }
 import ./quotes { Quote }
 
@@ -108,19 +109,23 @@ pub fn Model.open(edit self) -> ModelOpening {
   opening
 }
 
-// Few prices and small quantities make ties common.
-type Tick = Int where -3 <= it <= 4
-type Lots = Int where 1 <= it <= 3
-type Step = limit(Side, Lots, Tick) | market(Side, Lots) | cancel(u8) | amend(u8, Lots) | open
+// Few prices make ties common.
+type SmallPrice = Int where -3 <= it <= 4
+
+type Step =
+  | limit(Side, SmallQuantity, SmallPrice)
+  | market(Side, SmallQuantity)
+  | cancel(u8)
+  | amend(u8, SmallQuantity)
+  | open
 
 fn check(steps: [Step], reference: Price) {
   var book = Book.new(reference), model = Model { reference }, ids = List<OrderId>()
   for step in steps {
     match step {
-      :limit(side, quantity, tick) =>
-        add(edit book, edit model, edit ids, Order { side, quantity, kind: :limit(Price(tick)) })
-      :market(side, quantity) =>
-        add(edit book, edit model, edit ids, Order { side, quantity, kind: :market })
+      :limit(side, quantity, price) =>
+        add(edit book, edit model, edit ids, limit(side, quantity, Price(price)))
+      :market(side, quantity) => add(edit book, edit model, edit ids, market(side, quantity))
       :cancel(choice) => cancel(edit book, edit model, ids, choice)
       :amend(choice, quantity) => amend(edit book, edit model, ids, choice, quantity)
       :open => open(edit book, edit model, ids)
@@ -188,7 +193,7 @@ fn expect_same(book: Book, model: Model, ids: [OrderId]) {
   }
 }
 
-test "the book agrees with the model after every step" (steps: List<Step>, reference: Tick) {
+test "the book agrees with the model after every step" (steps: List<Step>, reference: SmallPrice) {
   check(steps, Price(reference))
 }
 
@@ -219,7 +224,7 @@ type FamilyStep =
   | copy_of(book: u8)
   | add(book: u8)
   | cancel(book: u8, id: u8)
-  | amend(book: u8, id: u8, Lots)
+  | amend(book: u8, id: u8, SmallQuantity)
 
 test "an id cancels or amends its own order, in the books that have it, and no other" (
   steps: List<FamilyStep>,
@@ -239,8 +244,7 @@ test "an id cancels or amends its own order, in the books that have it, and no o
       }
       :add(book) => {
         at = Int(book) % books.size
-        order = Order { side: :buy, quantity: 1, kind: :limit(10) }
-        add(edit books[at], edit models[at], edit ids, order)
+        add(edit books[at], edit models[at], edit ids, limit(:buy, 1, 10))
       }
       :cancel(book, id) => {
         at = Int(book) % books.size

@@ -7,21 +7,21 @@ import ../model { Model }
 import ../orders { Kind, Order, Price, Side }
 
 // Few prices make ties common. Some are printed otherwise than they're written.
-table Tick | price: Price | written: Str | printed: Str {
-  negative | -0.5         | "-0.50"      | "-0.5"
-  zero     | 0            | "0"          | "0"
-  least    | 0.00000001   | "0.00000001" | "0.00000001"
-  ten      | 10           | "10"         | "10"
-  padded   | 10           | "10.00"      | "10"
-  fraction | 10.05        | "10.05"      | "10.05"
-  hundred  | 100          | "100"        | "100"
+table SamplePrice | price: Price | written: Str | printed: Str {
+  negative        | -0.5         | "-0.50"      | "-0.5"
+  zero            | 0            | "0"          | "0"
+  least           | 0.00000001   | "0.00000001" | "0.00000001"
+  ten             | 10           | "10"         | "10"
+  padded          | 10           | "10.00"      | "10"
+  fraction        | 10.05        | "10.05"      | "10.05"
+  hundred         | 100          | "100"        | "100"
 }
 
-table Lots | quantity: Int {
-  one      | 1
-  two      | 2
-  three    | 3
-  huge     | Int.max_value() - 3  // This leaves its side room for only a few more.
+table SampleQuantity | quantity: Int {
+  one                | 1
+  two                | 2
+  three              | 3
+  huge               | Int.max_value() - 3  // This leaves its side room for only a few more.
 }
 
 // The first few names are those that could be mistaken for each other, or for the format's words.
@@ -34,11 +34,11 @@ fn nth_name(number: u8, name_count: Int) -> Text {
   odd_names.get(index) else "order{index}"
 }
 
-// A name is given by its number, and an order with no tick is a market order.
+// A name is given by its number, and an order with no price is a market order.
 type Line =
-  | add(name: u8, Side, Lots, Tick?)
+  | add(name: u8, Side, SampleQuantity, SamplePrice?)
   | cancel(name: u8)
-  | amend(name: u8, Lots)
+  | amend(name: u8, SampleQuantity)
   | open
   | orders
   | comment
@@ -46,10 +46,10 @@ type Line =
 
 fn written(line: Line, name_count: Int) -> Text {
   match line {
-    :add(name, side, lots, tick) =>
-      "{side.name} {nth_name(name, name_count)} {lots.quantity} {tick?.written else "market"}"
+    :add(name, side, size, price) =>
+      "{side.name} {nth_name(name, name_count)} {size.quantity} {price?.written else "market"}"
     :cancel(name) => "cancel {nth_name(name, name_count)}"
-    :amend(name, lots) => "amend {nth_name(name, name_count)} {lots.quantity}"
+    :amend(name, size) => "amend {nth_name(name, name_count)} {size.quantity}"
     :open => "open"
     :orders => "orders"
     :comment => "# cancel a"
@@ -69,12 +69,12 @@ table Refused | reason: Str {
 // Does what the line says, and returns what's printed for it. It fails if that's refused.
 fn ModelReplay.carry_out(edit self, line: Line, name_count: Int) -> List<Text> {
   match line {
-    :add(number, side, lots, tick) => {
-      kind: Kind = if tick is some(limit) { :limit(limit.price) } else { :market }
-      @add(nth_name(number, name_count), Order { side, quantity: lots.quantity, kind })
+    :add(number, side, size, price) => {
+      kind: Kind = if price is some(limit) { :limit(limit.price) } else { :market }
+      @add(nth_name(number, name_count), Order { side, quantity: size.quantity, kind })
     }
     :cancel(number) => @cancel(nth_name(number, name_count))
-    :amend(number, lots) => @amend(nth_name(number, name_count), lots.quantity)
+    :amend(number, size) => @amend(nth_name(number, name_count), size.quantity)
     :open => {
       opened = @open()
       return opened + [@price_line()]
@@ -148,10 +148,11 @@ fn ModelReplay.price_line(self) -> Text {
 }
 
 fn as_printed(price: Price) -> Text {
-  Tick.all.first_where(tick => tick.price == price)?.printed else panic("prices are ticks")
+  SamplePrice.all.first_where(sample => sample.price == price)?.printed
+    else panic("every price is a sample")
 }
 
-fn modeled(lines: [Line], reference: Tick, name_count: Int) -> CommandResult {
+fn modeled(lines: [Line], reference: SamplePrice, name_count: Int) -> CommandResult {
   var expected = ModelReplay { model: Model { reference: reference.price } }
   var stdout = "", stderr = ""
   for index, line in lines {
@@ -166,7 +167,7 @@ fn modeled(lines: [Line], reference: Tick, name_count: Int) -> CommandResult {
   CommandResult { exit_code: if stderr.is_empty() { 0 } else { 1 }, stdout, stderr }
 }
 
-fn expect_as_modeled(lines: [Line], reference: Tick, name_count: Int) {
+fn expect_as_modeled(lines: [Line], reference: SamplePrice, name_count: Int) {
   input = lines.map(line => "{written(line, name_count)}\n").join("")
   with_tool(() => {
     expect run_command("-r {reference.written}", input: input)
@@ -174,14 +175,15 @@ fn expect_as_modeled(lines: [Line], reference: Tick, name_count: Int) {
   })
 }
 
-test "the command prints what the model does" (lines: List<Line>, reference: Tick) with scenarios {
+test "the command prints what the model does" (lines: List<Line>, reference: SamplePrice)
+    with scenarios {
   expect_as_modeled(lines, reference, name_count: odd_names.size)
 }
 
 // Generated lists are mostly short, and seldom cancel an order from among many.
 test "the command prints what the model does over a long file that ends by cancelling every name" (
   seed: u64,
-  reference: Tick,
+  reference: SamplePrice,
 ) with scenarios {
   name_count = 60
   has_opens = each(false, true)
@@ -190,14 +192,14 @@ test "the command prints what the model does over a long file that ends by cance
   for _ in 0..150 {
     name = u8(rng.below(name_count))
     side = Side.all[rng.below(2)]
-    lots = if rng.below(30) == 0 { Lots.huge } else { Lots.all[rng.below(3)] }
+    size = if rng.below(30) == 0 { SampleQuantity.huge } else { SampleQuantity.all[rng.below(3)] }
     lines.push(match rng.below(10) {
-      0 => :add(name, side, lots, none)
-      1..=5 => :add(name, side, lots, Tick.all[rng.below(Tick.all.size)])
+      0 => :add(name, side, size, none)
+      1..=5 => :add(name, side, size, SamplePrice.all[rng.below(SamplePrice.all.size)])
       else => :cancel(name)
     })
 
-    if has_amends { lines.push(:amend(u8(rng.below(name_count)), lots)) }
+    if has_amends { lines.push(:amend(u8(rng.below(name_count)), size)) }
     if rng.below(20) == 0 { lines.push(:orders) }
     if has_opens and rng.below(20) == 0 { lines.push(:open) }
   }
