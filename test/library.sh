@@ -1,14 +1,9 @@
 #!/bin/sh
 # Adds the library to another project, as README.md tells a vendor to, and releases the demo there.
 set -eu
+. "$(dirname "$0")/helpers.sh"
 
-project=$(cd "$(dirname "$0")/.." && pwd)
-stet new vendor tool empty
-cd vendor
-stet add "$project" exchange/opening_price
-echo '  may use Random' >> package.stet
-
-echo 'import exchange/opening_price { Book, Order }' > src/main.stet
+enter_new_vendor
 grep -v '^import ' "$project/demo/main.stet" >> src/main.stet
 stet run > printed
 printf '200 at 10.10000000\ntraded 200\n100 left to buy\n' | diff - printed

@@ -1,11 +1,11 @@
 #!/bin/sh
-# A project proves for itself those of the library's claims that its calls rely on, and gets none of
-# the proofs that are saved here. So what passes here, or for one caller, may not pass for another.
+# A project proves for itself those of the library's claims that its calls rely on, by a search of its
+# own. So what passes here, or for one caller, may not pass for another.
 # This proves and releases a project for each argument, which lists its calls besides new and add.
 set -eu
+. "$(dirname "$0")/helpers.sh"
 
 [ $# -gt 0 ] || set -- 'indicative' 'indicative amend depth order ranked open cancel'
-project=$(cd "$(dirname "$0")/.." && pwd)
 
 statement() {
   case $1 in
@@ -22,13 +22,8 @@ statement() {
 
 for calls in "$@"; do
   echo "a project that calls: $calls"
-  rm -rf vendor
-  stet new vendor tool empty
-  cd vendor
-  stet add "$project" exchange/opening_price
-  echo '  may use Random' >> package.stet
+  enter_new_vendor
   {
-    echo 'import exchange/opening_price { Book, Order }'
     echo
     echo 'fn main() {'
     echo '  var book = Book.new(reference: 10)'
@@ -36,7 +31,7 @@ for calls in "$@"; do
     echo '  Console.print("{bid.serial}")'
     for call in $calls; do printf '  ' && statement "$call"; done
     echo '}'
-  } > src/main.stet
+  } >> src/main.stet
 
   # With --fresh, nothing that this machine has proved before can help.
   stet prove --fresh
