@@ -141,4 +141,4 @@ These hold for every book, after any adds, amends, cancels and opens. The claims
 - That prices, opens and listings come out as their lines arrive on a pipe (test/live.sh).
 - That an add, an amend or a cancel takes about as long with many levels as with few, and an amend about as long in a long queue as in a short one (test/scaling.sh), and that large books are listed and opened quickly (test/large_open.sh).
 
-The tests also compare the book with a slow model after every step, and all that the command prints with that model, on drawn order files. slow/million.sh replays a million changes, slow/many_levels.sh times adds, amends and cancels in books with very many levels or one very long queue, slow/million_open.sh lists and opens a million orders, slow/growing.sh adds to a longer file, and slow/library_callers.sh releases a project for each of the library's calls.
+The tests also compare the book with a slow model after every step, and all that the command prints with that model, on drawn order files. slow/full_size.sh replays a million changes, lists and opens a million orders, adds to a longer file, and releases a project for each of the library's calls. slow/many_levels.sh times adds, amends and cancels in books with very many levels or one very long queue.
