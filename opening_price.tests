@@ -250,6 +250,20 @@ test "an amend keeps an order's place, unless the order grows past what was left
   expect book.ranked(order.side).map(resting => resting.id) == ranks.map(arrival => ids[arrival])
 }
 
+test "an amend in a copy reorders that copy's queue, and not its original's" {
+  var book = Book.new(10)
+  a = book.add(limit(:buy, 5, 10))
+  b = book.add(limit(:buy, 5, 10))
+  var what_if = copy book
+  what_if.amend(a, 6)
+  seller = what_if.add(limit(:sell, 7, 10))
+  expect what_if.open().trades
+    == [Trade { buyer: b, seller, quantity: 5 }, Trade { buyer: a, seller, quantity: 2 }]
+  expect what_if.left_of(a) == 4
+  expect book.ranked(:buy) == [a, b].map(id => Remainder { id, order: limit(:buy, 5, 10) })
+  expect book.indicative() is none
+}
+
 test "an amend needs room for the new quantity in place of the old, on its own side only" {
   most = Int.max_value()
   var book = Book.new(10)

@@ -112,6 +112,31 @@ test "a line that can't be read stops the replay" with scenarios {
   })
 }
 
+test "a line that can't be read gives 2, even after a refusal" with scenarios {
+  with_tool(() => {
+    run = run_command("-r 10", input: "cancel z\nbuy a 5 10\nbogus\nsell b 5 10\n")
+    expect run.exit_code == 2 and run.stdout == "2: no price\n"
+    expect run.stderr.lines() == [
+      "opening-price: line 1: refused: {Refusal.not_resting.message}",
+      "opening-price: line 3: {Mistake.bad_form.message}",
+    ]
+  })
+}
+
+test "a line with several mistakes is told of one" with scenarios {
+  (line, mistake): (Str, Mistake) = each(
+    ("hold a\u{1b} 0 x", :bad_form),
+    ("buy a\u{1b} 0 x", :bad_quantity),
+    ("buy a\u{1b} 1 x", :bad_price),
+    ("amend a\u{1b} 0", :bad_name),
+  )
+
+  with_tool(() => {
+    expect run_command("-r 10", input: line)
+      == CommandResult { exit_code: 2, stderr: "opening-price: line 1: {mistake.message}\n" }
+  })
+}
+
 test "open with more words stops the replay, and the message names each kind of line"
     with scenarios {
   expect_printed(

@@ -30,6 +30,17 @@ for output in '> /dev/full' '>&-'; do
   expect_exit 1 sh -c "echo 'cancel z' | \"\$PROGRAM\" --reference 10 $output"
 done
 
+# A message that standard error can't take changes neither the output nor the exit code.
+if [ -w /dev/full ]; then
+  printf 'cancel z\nbuy a 5 10\nsell b 5 10\n' > orders
+  expect_exit 1 sh -c '"$PROGRAM" --reference 10 orders 2> /dev/full'
+  printf '2: no price\n3: price 10 volume 5 imbalance 0\n' | diff - out
+
+  printf 'cancel z\nbuy a 5 10\nbogus\nsell b 5 10\n' > orders
+  expect_exit 2 sh -c '"$PROGRAM" --reference 10 orders 2> /dev/full'
+  echo '2: no price' | diff - out
+fi
+
 # A reader that has gone isn't reported, even if SIGPIPE is ignored. This one goes before any input.
 mkfifo input answers
 (trap '' PIPE && exec "$PROGRAM" --reference 10 > answers < input 2> err) &

@@ -47,6 +47,18 @@ test "a market order can be amended" with scenarios {
   )
 }
 
+test "a market order that an amend made larger trades and expires behind the others"
+    with scenarios {
+  expect_printed(
+    "10",
+    "sell a 5 market, sell b 5 market, amend a 6, buy c 2 -1.50, open, buy d 1 market, "
+      + "sell e 1 market",
+    "1: no price, 2: no price, 3: no price, 4: price -1.5 volume 2 imbalance 9 sell, "
+      + "5: open price -1.5 volume 2, 5: trade c b 2, 5: expired b 3, 5: expired a 6, 5: no price, "
+      + "6: no price, 7: price -1.5 volume 1 imbalance 0",
+  )
+}
+
 test "an amend sets what's left after an open, and is refused if nothing is" with scenarios {
   reason = "refused: the order is unknown, or is already cancelled, filled or expired"
   expect_printed(
