@@ -35,11 +35,16 @@ pub data OrderId {
   slot: Id<Entry>,  // finds the order quickly
 }
 
+// A resting order as the book keeps it. With its slot, it has all that the order's id is made of.
 pub data Entry {
   serial: Int,
   nonce: Int,
   turn: Int,  // among orders on the same terms, the lowest turn ranks first
   order: Order,
+}
+
+fn Entry.id(self, book_tag: Int, slot: Id<Entry>) -> OrderId {
+  OrderId { book_tag, serial: @serial, nonce: @nonce, slot }
 }
 
 pub table Refusal   | message: Str {
@@ -138,8 +143,11 @@ pub fn Book.add(edit self, order: Order) -> OrderId fails Refusal uses Random {
   claim if succeeds { is_one_more(@orders(), (old self).orders(), order) }
   claim if succeeds { leaves_the_others(old self, self, result) }
 
-  // It arrives after every order that's resting, and ranks behind its equals.
+  // It ranks behind its equals.
   claim if succeeds { has_last_turn(self, result) }
+
+  // Serials count the arrivals from 0, with no gaps. They don't decide rank, but they let a caller
+  // keep a list in the order of arrival and find an order's place in it, as `Replay.name_of` does.
   claim if succeeds {
     result.serial == (old self).arrivals() and @arrivals() == result.serial + 1
   }
@@ -154,12 +162,11 @@ pub fn Book.add(edit self, order: Order) -> OrderId fails Refusal uses Random {
   @depth.add(order)
   @best = auction.best_quote(@depth, @reference)
 
-  serial = @next_serial
-  @next_serial += 1
   nonce = clock.random_id(Int.max_value())
-  slot = @entries.add(Entry { serial, nonce, turn: @next_turn, order })
+  entry = Entry { serial: @next_serial, nonce, turn: @next_turn, order }
+  @next_serial += 1
   @next_turn += 1
-  OrderId { book_tag: @tag, serial, nonce, slot }
+  entry.id(@tag, @entries.add(entry))
 }
 
 pub fn Book.cancel(edit self, id: OrderId) fails Refusal {

@@ -1,14 +1,11 @@
 // The order in which a side's resting orders would trade.
 part of opening_price
 
-// An order, with the quantity that's left of it.
+// An order as a caller is shown it, with the quantity that's left.
 pub data Remainder { id: OrderId, order: Order }
 
-// A resting order, with all that decides its rank.
-data Queued { id: OrderId, order: Order, turn: Int }
-
 // Whether this order would trade before another on its side.
-fn Queued.ranks_ahead_of(self, other: Queued) -> Bool {
+fn Entry.ranks_ahead_of(self, other: Entry) -> Bool {
   if @order.kind == other.order.kind { return @turn < other.turn }
   :limit(price) = @order.kind else return true
   :limit(other_price) = other.order.kind else return false
@@ -24,33 +21,28 @@ pub fn Book.ranked(self, side: Side) -> List<Remainder> {
   claim is_queue(self, side, result, 0)
   claim every resting in result { @order(resting.id) == resting.order }
 
-  var ranked = List<Queued>()
+  // The entries are sorted beside their slots, so that no comparison has to look one up.
+  var ranked = List<(Id<Entry>, Entry)>()
   for at, entry in @entries.values {
-    invariant every resting in ranked {
-      @order(resting.id) == resting.order
-        and @turn_of(resting.id) == resting.turn
-        and resting.order.side == side
-        and @entries.position_of(resting.id.slot) < at
+    invariant every (slot, kept) in ranked {
+      @entries.get(slot) == kept and kept.order.side == side and @entries.position_of(slot) < at
     }
 
     invariant every id: OrderId {
       if @order(id)?.side == side and @entries.position_of(id.slot) < at {
-        any resting in ranked { resting.id == id }
+        any (slot, _) in ranked { slot == id.slot }
       }
     }
 
-    invariant ranked.all_distinct(resting => resting.id)
+    invariant ranked.all_distinct(((slot, _)) => slot)
 
-    if entry.order.side != side { continue }
-    Entry { serial, nonce, turn, order } = entry
-    id = OrderId { book_tag: @tag, serial, nonce, slot: @entries.id_at(at) }
-    ranked.push(Queued { id, order, turn })
+    if entry.order.side == side { ranked.push((@entries.id_at(at), entry)) }
   }
 
   spec unsorted = ranked
-  prove is_strict_weak_order(ranked, (a, b) => a.ranks_ahead_of(b))
-  ranked.sort_with((a, b) => a.ranks_ahead_of(b))
+  prove is_strict_weak_order(ranked, ((_, a), (_, b)) => a.ranks_ahead_of(b))
+  ranked.sort_with(((_, a), (_, b)) => a.ranks_ahead_of(b))
   proof permutation_has_same_items(ranked, unsorted)
-  proof permutation_distinct(ranked, unsorted, resting => resting.id)
-  ranked.map(resting => Remainder { id: resting.id, order: resting.order })
+  proof permutation_distinct(ranked, unsorted, ((slot, _)) => slot)
+  ranked.map(((slot, entry)) => Remainder { id: entry.id(@tag, slot), order: entry.order })
 }

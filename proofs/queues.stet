@@ -37,14 +37,7 @@ proof fn first_is_most_willing(book: Book, side: Side, queue: [Remainder], at: I
   spec orders = book.orders()
   if orders.find_where(order => order.side == side and order_types.accepts(side, order.kind, price))
       is some(position) {
-    entry = book.entries.values[position]
-    id = OrderId {
-      book_tag: book.tag,
-      serial: entry.serial,
-      nonce: entry.nonce,
-      slot: book.entries.id_at(position),
-    }
-
+    id = book.entries.values[position].id(book.tag, book.entries.id_at(position))
     prove may_trade(book, id, side, price)
     prove at < queue.size and may_trade(book, queue[at].id, side, price)
     prove book.order(queue[at].id) == orders[book.entries.position_of(queue[at].id.slot)]
