@@ -93,8 +93,8 @@ fn Book.trade(edit self, quote: Quote) -> List<Trade> {
     buyer = buys[next_buy].id
     seller = sells[next_sell].id
     quantity = min(@left_of(buyer), @left_of(seller))
-    @reduce(buyer, quantity)
-    @reduce(seller, quantity)
+    @resize(buyer, @left_of(buyer) - quantity)
+    @resize(seller, @left_of(seller) - quantity)
     proof queue_moves_up(start, self, :buy, buys, next_buy)
     proof queue_moves_up(start, self, :sell, sells, next_sell)
     proof first_has_none_ahead(before, start, :buy, buys, next_buy)
@@ -127,7 +127,7 @@ fn Book.expire(edit self, side: Side) -> List<Remainder> {
   expired = @ranked(side).filter(resting => resting.order.kind is :market)
   prove expired.all_distinct(resting => resting.id)
 
-  for at, Remainder { id, order } in expired {
+  for at, resting in expired {
     // The earlier ones are gone, and the rest are as they were listed.
     invariant every i in 0..expired.size {
       @order(expired[i].id) == if i < at { none } else { expired[i].order }
@@ -139,7 +139,7 @@ fn Book.expire(edit self, side: Side) -> List<Remainder> {
 
     invariant only_shrinks(before, self)
 
-    @reduce(id, order.quantity)
+    @resize(resting.id, 0)
   }
 
   expired

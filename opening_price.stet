@@ -159,8 +159,7 @@ pub fn Book.add(edit self, order: Order) -> OrderId fails Refusal uses Random {
   }
 
   if not @depth.has_room_for(order) { fail Refusal.too_much_quantity }
-  @depth.add(order)
-  @best = auction.best_quote(@depth, @reference)
+  change_depth(edit @depth, edit @best, @reference, order, order.quantity)
 
   nonce = clock.random_id(Int.max_value())
   entry = Entry { serial: @next_serial, nonce, turn: @next_turn, order }
@@ -181,8 +180,8 @@ pub fn Book.cancel(edit self, id: OrderId) fails Refusal {
 
   claim leaves_the_others(old self, self, id)
 
-  order = @order(id) else fail Refusal.not_resting
-  @reduce(id, order.quantity)
+  if @order(id) is none { fail Refusal.not_resting }
+  @resize(id, 0)
 }
 
 // Sets what's left of a resting order, which keeps its id. It also keeps its place unless it grows.
@@ -217,57 +216,76 @@ pub fn Book.amend(edit self, id: OrderId, quantity: Quantity) fails Refusal {
   }
 
   order = @order(id) else fail Refusal.not_resting
-  if quantity < order.quantity {
-    @reduce(id, order.quantity - quantity)
-  } else if quantity > order.quantity {
+  if quantity == order.quantity { return }
+  if quantity > order.quantity {
     added = Order { ..order, quantity: quantity - order.quantity }
     if not @depth.has_room_for(added) { fail Refusal.too_much_quantity }
-    @depth.add(added)
-    @best = auction.best_quote(@depth, @reference)
-
-    edit entry = @entries.at(id.slot)
-    entry.order.quantity = quantity
-    entry.turn = @next_turn
-    @next_turn += 1
-
-    spec at = before.entries.position_of(id.slot)
-    prove order == before.orders()[at]
-      and @orders() == before.orders().with_item_at(at, Order { ..order, quantity })
   }
+
+  @resize(id, quantity)
 }
 
-// Takes some or all of a resting order's quantity out of the book.
-fn Book.reduce(edit self, id: OrderId, quantity: Quantity) {
-  proved require quantity <= @left_of(id)
-  claim @reference == old @reference and @arrivals() == (old self).arrivals()
-  claim @left_of(id) == (old self).left_of(id) - quantity
-  claim has_same_terms(old self, self, id)
-  claim leaves_the_others(old self, self, id)
-  claim if (old self).order(id) is some(order) {
-    depth_types.is_willing_changed_by(old @depth, @depth, order, -quantity)
+// Sets what's left of a resting order, as every cancel, amend, trade and expiry does. An order that
+// grows takes the next turn, and one that has nothing left goes.
+fn Book.resize(edit self, id: OrderId, quantity: Total) {
+  proved require @order(id) is some(order)
+    and quantity != order.quantity
+    and fits_in_place_of(@orders(), order, quantity)
+
+  spec before = old self
+  claim @reference == before.reference and @arrivals() == before.arrivals()
+  claim @left_of(id) == quantity and leaves_the_others(before, self, id)
+  claim if quantity > before.left_of(id) {
+    has_last_turn(self, id)
+  } else {
+    has_same_terms(before, self, id)
+  }
+
+  claim if before.order(id) is some(order) {
+    depth_types.is_willing_changed_by(before.depth, @depth, order, quantity - order.quantity)
       and if @order(id) is some(left) {
-        is_replaced((old self).orders(), @orders(), order, left)
+        left.side == order.side
+          and left.kind == order.kind
+          and is_replaced(before.orders(), @orders(), order, left)
       } else {
-        is_one_more((old self).orders(), @orders(), order)
+        is_one_more(before.orders(), @orders(), order)
       }
   }
 
-  order = @entries.at(id.slot).order
-  if quantity < order.quantity {
-    @entries.at(id.slot).order.quantity -= quantity
-    spec at = (old @entries).position_of(id.slot)
-    spec less = Order { ..order, quantity: order.quantity - quantity }
-    proof resizing_adds((old self).orders(), at, less)
-  } else {
+  spec at = @entries.position_of(id.slot)
+  edit entry = @entries.at(id.slot)
+  order = entry.order
+  if quantity == 0 {
     remove_entry(edit @entries, id.slot)
-    spec at = (old @entries).position_of(id.slot)
-    proof removal_subtracts((old self).orders(), at)
+    proof removal_subtracts(before.orders(), at)
+  } else {
+    entry.order.quantity = quantity
+    if quantity > order.quantity {
+      entry.turn = @next_turn
+      @next_turn += 1
+    }
+
+    proof resizing_adds(before.orders(), at, Order { ..order, quantity })
   }
 
-  prove leaves_other_slots(old @entries, @entries, id.slot)
-  prove differ_by((old self).orders(), @orders(), order, -quantity)
-  @depth.remove(Order { ..order, quantity })
-  @best = auction.best_quote(@depth, @reference)
+  prove leaves_other_slots(before.entries, @entries, id.slot)
+  prove differ_by(before.orders(), @orders(), order, quantity - order.quantity)
+  change_depth(edit @depth, edit @best, @reference, order, quantity - order.quantity)
+}
+
+// Records that an order's quantity has risen or fallen by `change`, and finds the best quote again.
+// It takes a book's fields, because a book can't be passed on while its claims are broken.
+fn change_depth(edit depth: Depth, edit best: Quote, reference: Price, order: Order, change: Int) {
+  proved require change != 0 and depth.recorded(order.side, order.kind) + change >= 0
+  proved require depth.overall.on(order.side) + change <= Int.max_value()
+
+  if change > 0 {
+    depth.add(Order { ..order, quantity: change })
+  } else {
+    depth.remove(Order { ..order, quantity: -change })
+  }
+
+  best = auction.best_quote(depth, reference)
 }
 
 // This is a function of its own because where the values go is hard to prove amid a whole book.
