@@ -18,13 +18,13 @@ import ./src/quotes
 pub type Order = order_types.Order
 pub type Side = order_types.Side
 pub type Quantity = order_types.Quantity
+pub type Total = order_types.Total
 pub type Kind = order_types.Kind
 pub type Price = order_types.Price
 pub type Quote = quotes.Quote
 pub type Depth = depth_types.Depth
 pub type Level = level_tree.Level
 pub type Totals = level_tree.Totals
-pub type Total = level_tree.Total
 
 // An id belongs to the book that gave it out, which never gives it out again. It also works in a
 // copy that's made of that book while the order rests.

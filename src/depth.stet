@@ -1,6 +1,6 @@
 // The quantity that rests at each price level, and in market orders.
-import ./level_tree { Level, Total, Totals, Tree, changed_totals, levels_of }
-import ./orders { Kind, Order, Price, Side, accepts }
+import ./level_tree { Level, Totals, Tree, changed_totals, levels_of }
+import ./orders { Kind, Order, Price, Side, Total, accepts }
 
 pub type Depth {
   internal readonly tree: Tree? = none,

@@ -1,7 +1,5 @@
 // Price levels in a balanced tree, so that no change or search has to visit them all.
-import ./orders { Price, Side, accepts, is_real }
-
-pub type Total = Int where it >= 0
+import ./orders { Price, Side, Total, accepts, is_real }
 
 pub data Totals { buy: Total = 0, sell: Total = 0 }
 

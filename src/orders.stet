@@ -2,6 +2,7 @@
 
 pub type Price = Decimal(8)
 pub type Quantity = Int where it >= 1
+pub type Total = Int where it >= 0  // a sum of quantities, of which there may be none
 pub type Side = buy | sell
 
 // A market order trades at any price, and a limit order at its price or a better one.

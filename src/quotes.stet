@@ -1,6 +1,5 @@
 // What would match at a price, and which of two prices is the better one to open at.
-import ./level_tree { Total }
-import ./orders { Price, Side, is_real }
+import ./orders { Price, Side, Total, is_real }
 
 pub data Quote {
   price: Price,
