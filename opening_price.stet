@@ -242,7 +242,7 @@ fn Book.resize(edit self, id: OrderId, quantity: Total) {
   }
 
   claim if before.order(id) is some(order) {
-    depth_types.is_willing_changed_by(before.depth, @depth, order, quantity - order.quantity)
+    depth_types.willing_depth_changed_by(before.depth, @depth, order, quantity - order.quantity)
       and if @order(id) is some(left) {
         left.side == order.side
           and left.kind == order.kind
@@ -269,7 +269,7 @@ fn Book.resize(edit self, id: OrderId, quantity: Total) {
   }
 
   prove leaves_other_slots(before.entries, @entries, id.slot)
-  prove differ_by(before.orders(), @orders(), order, quantity - order.quantity)
+  prove order_sums_changed_by(before.orders(), @orders(), order, quantity - order.quantity)
   change_depth(edit @depth, edit @best, @reference, order, quantity - order.quantity)
 }
 

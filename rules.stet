@@ -156,7 +156,7 @@ pub spec fn keeps_priority(book: Book, trades: [Trade]) -> Bool {
 }
 
 pub proof fn levels_are_the_resting_orders(book: Book, side: Side, price: Price) {
-  require order_types.is_real(price)
+  require order_types.is_in_range(price)
 
   spec orders = book.orders()
   claim book.depth.market.on(side) == resting(orders, side, :market)
@@ -201,7 +201,7 @@ pub proof fn published_price_is_a_candidate(book: Book) {
 
 // The rules for choosing, each of which applies only if those above it end in a tie.
 pub proof fn published_price_wins(book: Book, other: Price) {
-  require order_types.is_real(other) and is_candidate(book, other)
+  require order_types.is_in_range(other) and is_candidate(book, other)
 
   spec orders = book.orders()
   claim if book.indicative() is some(quote) {
@@ -231,7 +231,7 @@ pub proof fn published_price_wins(book: Book, other: Price) {
 // Nobody misses a trade because of the price that was picked, or because none was. This holds
 // against every price, even one that's not in the book.
 pub proof fn no_price_matches_more(book: Book, other: Price) {
-  require order_types.is_real(other)
+  require order_types.is_in_range(other)
 
   claim volume_at(book.orders(), other) <= (book.indicative()?.volume() else 0)
 

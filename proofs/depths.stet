@@ -2,7 +2,7 @@
 part of opening_price
 
 // Whether the orders' totals changed as they would if this order's quantity changed by `change`.
-spec fn differ_by(before: [Order], after: [Order], order: Order, change: Int) -> Bool {
+spec fn order_sums_changed_by(before: [Order], after: [Order], order: Order, change: Int) -> Bool {
   (every side: Side {
     every kind: Kind {
       resting(after, side, kind) - resting(before, side, kind)
@@ -25,7 +25,7 @@ spec fn differ_by(before: [Order], after: [Order], order: Order, change: Int) ->
 proof fn removal_subtracts(orders: [Order], at: Int) {
   require 0 <= at < orders.size
 
-  claim differ_by(orders, orders.swap_removed(at), orders[at], -orders[at].quantity)
+  claim order_sums_changed_by(orders, orders.swap_removed(at), orders[at], -orders[at].quantity)
   claim is_one_more(orders, orders.swap_removed(at), orders[at])
 }
 
@@ -35,7 +35,7 @@ proof fn resizing_adds(orders: [Order], at: Int, resized: Order) {
     and resized.kind == orders[at].kind
 
   spec after = orders.with_item_at(at, resized)
-  claim differ_by(orders, after, orders[at], resized.quantity - orders[at].quantity)
+  claim order_sums_changed_by(orders, after, orders[at], resized.quantity - orders[at].quantity)
   claim is_replaced(orders, after, orders[at], resized)
 }
 

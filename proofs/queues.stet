@@ -25,7 +25,7 @@ spec fn is_taken_from_the_top(before: Book, after: Book, quantity: Int) -> Bool 
 
 // If any order on a side would trade at a price, the first in its queue would.
 proof fn first_is_most_willing(book: Book, side: Side, queue: [Remainder], at: Int, price: Price) {
-  require is_queue(book, side, queue, at) and order_types.is_real(price)
+  require is_queue(book, side, queue, at) and order_types.is_in_range(price)
 
   spec willing = book.depth.willing(side, price)
   claim if at < queue.size and may_trade(book, queue[at].id, side, price) {

@@ -6,7 +6,7 @@
 // The reference is a candidate too, and only has to be compared with the best level.
 import ./depth { Depth }
 import ./level_tree { Branch, Level, Totals, Tree, willing, willing_at_the_ends }
-import ./orders { Price, is_real }
+import ./orders { Price, is_in_range }
 import ./quotes { Quote, one_of_two_prices_wins }
 
 // Whether the quote has the true demand and supply at its price.
@@ -75,7 +75,7 @@ fn find_quote(depth: Depth, price: Price) -> Quote {
 }
 
 // Whether each side of the tree still adds up to an Int with `outside`.
-spec fn fits(tree: Tree, outside: Totals) -> Bool {
+spec fn can_add_outside(tree: Tree, outside: Totals) -> Bool {
   outside.buy + tree.totals().buy <= Int.max_value()
     and outside.sell + tree.totals().sell <= Int.max_value()
 }
@@ -96,7 +96,7 @@ spec fn is_outside_at(price: Price, outside: Totals, tree: Tree, depth: Depth) -
 
 // Returns the quote of the best level in a part of the tree. Only the claims use `depth`.
 fn best_in(tree: Tree, outside: Totals, depth: Depth, reference: Price) -> Quote {
-  proved require fits(tree, outside) and is_outside(outside, tree, depth)
+  proved require can_add_outside(tree, outside) and is_outside(outside, tree, depth)
   claim is_exact(result, depth)
   claim is_best_of(result, tree.levels(), depth, reference)
 
@@ -129,7 +129,7 @@ fn best_in(tree: Tree, outside: Totals, depth: Depth, reference: Price) -> Quote
 // The quotes at a tree's first and last levels.
 
 fn lowest_quote(tree: Tree, outside: Totals) -> Quote {
-  proved require fits(tree, outside)
+  proved require can_add_outside(tree, outside)
 
   Quote {
     price: tree.first().price,
@@ -139,7 +139,7 @@ fn lowest_quote(tree: Tree, outside: Totals) -> Quote {
 }
 
 fn highest_quote(tree: Tree, outside: Totals) -> Quote {
-  proved require fits(tree, outside)
+  proved require can_add_outside(tree, outside)
 
   Quote {
     price: tree.last().price,
@@ -191,14 +191,14 @@ proof fn best_of_a_half(
   spec inner = if is_high { branch.high.first().price } else { branch.low.last().price }
   spec next = if is_high { branch.low.last().price } else { branch.high.first().price }
 
-  require is_real(reference) and quote_at(depth, inner).beats(quote_at(depth, next), reference)
+  require is_in_range(reference) and quote_at(depth, inner).beats(quote_at(depth, next), reference)
   require best == quote_at(depth, best.price) and is_best_of(best, half.levels(), depth, reference)
 
   claim is_best_of(best, branch.low.levels() + branch.high.levels(), depth, reference)
 
   prove best.price == inner or best.beats(quote_at(depth, inner), reference)
   prove every level in other.levels() { best.beats(quote_at(depth, level.price), reference) } by {
-    stays_worse(depth, inner, next, level.price, reference)
+    beats_further_price(depth, inner, next, level.price, reference)
     if best.price != inner {
       beating_carries_over(depth, best.price, inner, level.price, reference)
     }
@@ -213,8 +213,17 @@ proof fn demand_falls_and_supply_rises(depth: Depth, low: Price, high: Price) {
 }
 
 // Once the prices start to get worse, in either direction, they stay worse.
-proof fn stays_worse(depth: Depth, from: Price, next: Price, further: Price, reference: Price) {
-  require is_real(from) and is_real(next) and is_real(further) and is_real(reference)
+proof fn beats_further_price(
+  depth: Depth,
+  from: Price,
+  next: Price,
+  further: Price,
+  reference: Price,
+) {
+  require is_in_range(from)
+    and is_in_range(next)
+    and is_in_range(further)
+    and is_in_range(reference)
   require from < next <= further or from > next >= further
   require quote_at(depth, from).beats(quote_at(depth, next), reference)
 
@@ -222,7 +231,7 @@ proof fn stays_worse(depth: Depth, from: Price, next: Price, further: Price, ref
 
   demand_falls_and_supply_rises(depth, min(from, next), max(from, next))
   demand_falls_and_supply_rises(depth, min(next, further), max(next, further))
-  quotes.stays_worse(
+  quotes.beats_further_quote(
     quote_at(depth, from),
     quote_at(depth, next),
     quote_at(depth, further),
@@ -232,25 +241,25 @@ proof fn stays_worse(depth: Depth, from: Price, next: Price, further: Price, ref
 
 // A price that beats another also beats whatever that one does.
 proof fn beating_carries_over(depth: Depth, a: Price, b: Price, c: Price, reference: Price) {
-  require is_real(a) and is_real(b) and is_real(c) and is_real(reference)
+  require is_in_range(a) and is_in_range(b) and is_in_range(c) and is_in_range(reference)
   require quote_at(depth, a).beats(quote_at(depth, b), reference)
   require quote_at(depth, b).beats(quote_at(depth, c), reference)
 
   claim quote_at(depth, a).beats(quote_at(depth, c), reference)
 
   if a < b < c or a > b > c {
-    stays_worse(depth, a, b, c, reference)
+    beats_further_price(depth, a, b, c, reference)
   } else if b < c <= a or b > c >= a {
-    stays_worse(depth, b, c, a, reference)
+    beats_further_price(depth, b, c, a, reference)
   } else if not quote_at(depth, a).beats(quote_at(depth, c), reference) {
-    stays_worse(depth, c, a, b, reference)
+    beats_further_price(depth, c, a, b, reference)
   }
 }
 
 // A price between two levels matches no more than the level above it, which has the same demand.
 // One above them all matches no more than the highest, which has the same supply.
 pub proof fn some_level_matches_as_much(depth: Depth, price: Price) {
-  require is_real(price)
+  require is_in_range(price)
 
   spec volume = quote_at(depth, price).volume()
   claim if depth.all_levels().is_empty() {

@@ -27,7 +27,7 @@ pub spec fn Depth.willing(self, side: Side, price: Price) -> Int {
 }
 
 // Whether the order's own side's total and level changed by `change`, and no other did.
-spec fn is_changed_by(before: Depth, after: Depth, order: Order, change: Int) -> Bool {
+spec fn recorded_depth_changed_by(before: Depth, after: Depth, order: Order, change: Int) -> Bool {
   every side: Side {
     after.overall.on(side) - before.overall.on(side)
         == (if side == order.side { change } else { 0 })
@@ -39,7 +39,12 @@ spec fn is_changed_by(before: Depth, after: Depth, order: Order, change: Int) ->
 }
 
 // The same for the quantity that's willing to trade, at each price that the order accepts.
-pub spec fn is_willing_changed_by(before: Depth, after: Depth, order: Order, change: Int) -> Bool {
+pub spec fn willing_depth_changed_by(
+  before: Depth,
+  after: Depth,
+  order: Order,
+  change: Int,
+) -> Bool {
   every side: Side {
     every price: Price {
       after.willing(side, price) - before.willing(side, price)
@@ -77,16 +82,16 @@ pub fn Depth.has_room_for(self, order: Order) -> Bool {
 
 pub fn Depth.add(edit self, order: Order) {
   proved require @has_room_for(order)
-  claim is_changed_by(old self, self, order, order.quantity)
-  claim is_willing_changed_by(old self, self, order, order.quantity)
+  claim recorded_depth_changed_by(old self, self, order, order.quantity)
+  claim willing_depth_changed_by(old self, self, order, order.quantity)
 
   @change(order, order.quantity)
 }
 
 pub fn Depth.remove(edit self, order: Order) {
   proved require order.quantity <= @quantity(order.side, order.kind)
-  claim is_changed_by(old self, self, order, -order.quantity)
-  claim is_willing_changed_by(old self, self, order, -order.quantity)
+  claim recorded_depth_changed_by(old self, self, order, -order.quantity)
+  claim willing_depth_changed_by(old self, self, order, -order.quantity)
 
   @change(order, -order.quantity)
 }

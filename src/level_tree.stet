@@ -1,5 +1,5 @@
 // Price levels in a balanced tree, so that no change or search has to visit them all.
-import ./orders { Price, Side, Total, accepts, is_real }
+import ./orders { Price, Side, Total, accepts, is_in_range }
 
 pub data Totals { buy: Total = 0, sell: Total = 0 }
 
@@ -188,7 +188,7 @@ pub fn leaf(price: Price, side: Side, quantity: Int) -> Tree {
 pub fn changed(take tree: Tree, price: Price, side: Side, change: Int) -> Tree? {
   proved require change != 0 and recorded(tree.levels(), side, price) + change >= 0
   proved require tree.totals().on(side) + change <= Int.max_value()
-  claim differs_by((old tree).levels(), levels_of(result), price, side, change)
+  claim level_sums_changed_by((old tree).levels(), levels_of(result), price, side, change)
   claim every on: Side {
     (result?.totals().on(on) else 0) - (old tree).totals().on(on)
       == if on == side { change } else { 0 }
@@ -205,8 +205,8 @@ pub fn changed(take tree: Tree, price: Price, side: Side, change: Int) -> Tree? 
   match take tree {
     :leaf(level) => if price != level.price {
       added = leaf(price, side, change)
-      proof new_level_differs(added.first(), side, change)
-      proof part_differs([], added.levels(), [level], price, side, change)
+      proof new_level_changes_the_sums(added.first(), side, change)
+      proof part_changes_the_whole([], added.levels(), [level], price, side, change)
       if price < level.price { joined(added, :leaf(level)) } else { joined(:leaf(level), added) }
     } else {
       totals = changed_totals(level.totals, side, change)
@@ -215,19 +215,19 @@ pub fn changed(take tree: Tree, price: Price, side: Side, change: Int) -> Tree? 
     :branch(Branch { low, high, .. }) => if price < high.first().price {
       spec before = low.levels()
       new_low = changed(low, price, side, change)
-      proof part_differs(before, levels_of(new_low), high.levels(), price, side, change)
+      proof part_changes_the_whole(before, levels_of(new_low), high.levels(), price, side, change)
       balanced(new_low else return high, high)
     } else {
       spec before = high.levels()
       new_high = changed(high, price, side, change)
-      proof part_differs(before, levels_of(new_high), low.levels(), price, side, change)
+      proof part_changes_the_whole(before, levels_of(new_high), low.levels(), price, side, change)
       balanced(low, new_high else return low)
     }
   }
 }
 
 // Whether one side's quantity at one price changed by `change`, and no other did.
-pub spec fn differs_by(
+pub spec fn level_sums_changed_by(
   before: [Level],
   after: [Level],
   price: Price,
@@ -245,16 +245,16 @@ pub spec fn differs_by(
   }
 }
 
-proof fn new_level_differs(level: Level, side: Side, change: Int) {
+proof fn new_level_changes_the_sums(level: Level, side: Side, change: Int) {
   require every on: Side {
     level.totals.on(on) == if on == side { change } else { 0 }
   }
 
-  claim differs_by([], [level], level.price, side, change)
+  claim level_sums_changed_by([], [level], level.price, side, change)
 }
 
 // A change to some of the levels is the same change to them all.
-proof fn part_differs(
+proof fn part_changes_the_whole(
   before: [Level],
   after: [Level],
   rest: [Level],
@@ -262,10 +262,10 @@ proof fn part_differs(
   side: Side,
   change: Int,
 ) {
-  require is_real(price) and differs_by(before, after, price, side, change)
+  require is_in_range(price) and level_sums_changed_by(before, after, price, side, change)
 
-  claim differs_by(before + rest, after + rest, price, side, change)
-  claim differs_by(rest + before, rest + after, price, side, change)
+  claim level_sums_changed_by(before + rest, after + rest, price, side, change)
+  claim level_sums_changed_by(rest + before, rest + after, price, side, change)
 }
 
 spec fn can_join(low: Tree, high: Tree, most_apart: Int) -> Bool {

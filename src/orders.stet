@@ -12,7 +12,7 @@ pub data Order { side: Side, quantity: Quantity, kind: Kind }
 
 // A lemma's numbers can be of any size, so one that needs a price that code could hold requires
 // this. The prover may infer that here, and yet not in a project that adds the library.
-pub spec fn is_real(price: Price) -> Bool { Int.min_value() <= price.units <= Int.max_value() }
+pub spec fn is_in_range(price: Price) -> Bool { Int.min_value() <= price.units <= Int.max_value() }
 
 // Whether an order of this side and kind is willing to trade at `price`.
 pub spec fn accepts(side: Side, kind: Kind, price: Price) -> Bool {

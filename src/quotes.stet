@@ -1,5 +1,5 @@
 // What would match at a price, and which of two prices is the better one to open at.
-import ./orders { Price, Side, Total, is_real }
+import ./orders { Price, Side, Total, is_in_range }
 
 pub data Quote {
   price: Price,
@@ -40,7 +40,7 @@ fn is_nearer(price: Price, other: Price, reference: Price) -> Bool {
 fn distance(a: Price, b: Price) -> i128 { i128(max(a, b).units) - i128(min(a, b).units) }
 
 pub proof fn one_of_two_prices_wins(a: Quote, b: Quote, reference: Price) {
-  require a.price != b.price and is_real(reference)
+  require a.price != b.price and is_in_range(reference)
 
   claim a.beats(b, reference) != b.beats(a, reference)
 }
@@ -51,8 +51,8 @@ pub spec fn are_in_order(low: Quote, high: Quote) -> Bool {
 }
 
 // Of three quotes in a row, if the first beats the second, it beats the third.
-pub proof fn stays_worse(from: Quote, next: Quote, further: Quote, reference: Price) {
-  require is_real(reference)
+pub proof fn beats_further_quote(from: Quote, next: Quote, further: Quote, reference: Price) {
+  require is_in_range(reference)
   require (are_in_order(from, next) and are_in_order(next, further))
     or (are_in_order(further, next) and are_in_order(next, from))
   require from.beats(next, reference) and from.price != next.price
