@@ -1,4 +1,6 @@
 // Price levels in a balanced tree, so that no change or search has to visit them all.
+part proofs/level_tree
+
 import ./orders { Price, Side, Total, accepts, is_in_range }
 
 pub data Totals { buy: Total = 0, sell: Total = 0 }
@@ -109,24 +111,6 @@ pub spec fn willing(levels: [Level], side: Side, price: Price) -> Int {
   levels.sum(level => {
     if accepts(side, :limit(level.price), price) { level.totals.on(side) } else { 0 }
   })
-}
-
-// Buyers are all willing up to the lowest level, and none is above the highest. Sellers are the
-// other way round.
-pub proof fn willing_at_the_ends(tree: Tree, price: Price) {
-  spec buyers = willing(tree.levels(), :buy, price)
-  spec sellers = willing(tree.levels(), :sell, price)
-  claim if price <= tree.first().price { buyers == tree.totals().buy }
-  claim if price == tree.last().price { buyers == tree.last().totals.buy }
-  claim if price > tree.last().price { buyers == 0 }
-  claim if price >= tree.last().price { sellers == tree.totals().sell }
-  claim if price == tree.first().price { sellers == tree.first().totals.sell }
-  claim if price < tree.first().price { sellers == 0 }
-
-  if tree is :branch(branch) {
-    willing_at_the_ends(branch.low, price)
-    willing_at_the_ends(branch.high, price)
-  }
 }
 
 pub fn Tree.quantity(self, side: Side, price: Price) -> Total {
@@ -245,29 +229,6 @@ pub spec fn level_sums_changed_by(
   }
 }
 
-proof fn new_level_changes_the_sums(level: Level, side: Side, change: Int) {
-  require every on: Side {
-    level.totals.on(on) == if on == side { change } else { 0 }
-  }
-
-  claim level_sums_changed_by([], [level], level.price, side, change)
-}
-
-// A change to some of the levels is the same change to them all.
-proof fn part_changes_the_whole(
-  before: [Level],
-  after: [Level],
-  rest: [Level],
-  price: Price,
-  side: Side,
-  change: Int,
-) {
-  require is_in_range(price) and level_sums_changed_by(before, after, price, side, change)
-
-  claim level_sums_changed_by(before + rest, after + rest, price, side, change)
-  claim level_sums_changed_by(rest + before, rest + after, price, side, change)
-}
-
 spec fn can_join(low: Tree, high: Tree, most_apart: Int) -> Bool {
   low.last().price < high.first().price
     and low.totals().buy + high.totals().buy <= Int.max_value()
@@ -336,26 +297,4 @@ fn joined(take low: Tree, take high: Tree) -> Tree {
   }
 
   :branch(Branch { low, high, first, last, totals, height })
-}
-
-// A balanced tree that was any taller would hold more quantity than its totals can.
-proof fn is_shallow(low: Tree, high: Tree) {
-  require can_join(low, high, 1)
-  claim low.height() < 128 and high.height() < 128
-
-  tall_is_heavy(low)
-}
-
-proof fn tall_is_heavy(tree: Tree) {
-  claim tree.totals().buy + tree.totals().sell >= 1 << (tree.height() / 2)
-
-  if tree is :branch(branch) {
-    tall_is_heavy(branch.low)
-    tall_is_heavy(branch.high)
-  }
-}
-
-pub proof fn has_level_if_recorded(levels: [Level], price: Price) {
-  claim (any level in levels { level.price == price })
-    == (recorded(levels, :buy, price) > 0 or recorded(levels, :sell, price) > 0)
 }
