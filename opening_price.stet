@@ -276,7 +276,8 @@ fn Book.resize(edit self, id: OrderId, quantity: Total) {
 // Records that an order's quantity has risen or fallen by `change`, and finds the best quote again.
 // It takes a book's fields, because a book can't be passed on while its claims are broken.
 fn change_depth(edit depth: Depth, edit best: Quote, reference: Price, order: Order, change: Int) {
-  proved require change != 0 and depth.recorded(order.side, order.kind) + change >= 0
+  proved require change != 0 and change > Int.min_value()
+  proved require depth.recorded(order.side, order.kind) + change >= 0
   proved require depth.overall.on(order.side) + change <= Int.max_value()
 
   if change > 0 {
