@@ -66,54 +66,34 @@ fn Book.trade(edit self, quote: Quote) -> List<Trade> {
   sells = @ranked(:sell)
   var trades = List<Trade>(), done = 0, next_buy = 0, next_sell = 0
   while done < quote.volume() {
-    invariant done == trades.sum(trade => trade.quantity) and 0 <= done <= quote.volume()
+    invariant done == trades.sum(trade => trade.quantity)
     invariant is_queue(self, :buy, buys, next_buy) and is_queue(self, :sell, sells, next_sell)
-
-    // The trades so far are within their limits.
-    invariant keeps_limits(before, trades, quote.price)
-
-    // Whatever ranked ahead of an order that has traded is gone.
-    invariant every trade in trades {
-      every id: OrderId {
-        if is_ahead(before, id, trade.buyer) or is_ahead(before, id, trade.seller) {
-          @order(id) is none
-        }
-      }
-    }
-
-    invariant every id: OrderId { before.left_of(id) == traded(trades, id) + @left_of(id) }
-
-    // No order's terms or turn have changed, so the ranks are still those from before the open.
-    invariant only_shrinks(before, self)
-    invariant is_taken_from_the_top(before, self, done)
+    invariant has_traded(before, self, quote, trades)
 
     spec start = self
-    proof first_is_most_willing(self, :buy, buys, next_buy, quote.price)
-    proof first_is_most_willing(self, :sell, sells, next_sell, quote.price)
-    buyer = buys[next_buy].id
-    seller = sells[next_sell].id
-    quantity = min(@left_of(buyer), @left_of(seller))
-    @resize(buyer, @left_of(buyer) - quantity)
-    @resize(seller, @left_of(seller) - quantity)
-    proof queue_moves_up(start, self, :buy, buys, next_buy)
-    proof queue_moves_up(start, self, :sell, sells, next_sell)
-    proof first_has_none_ahead(before, start, :buy, buys, next_buy)
-    proof first_has_none_ahead(before, start, :sell, sells, next_sell)
-    prove every price: Price {
-      @depth.willing(:buy, price) == max(0, start.depth.willing(:buy, price) - quantity)
-        and @depth.willing(:sell, price) == max(0, start.depth.willing(:sell, price) - quantity)
-    } by {
-      first_is_most_willing(start, :buy, buys, next_buy, price)
-      first_is_most_willing(start, :sell, sells, next_sell, price)
-    }
+    proof queue_has_a_first(self, :buy, buys, next_buy, quote.price)
+    proof queue_has_a_first(self, :sell, sells, next_sell, quote.price)
+    trade = @trade_pair(buys[next_buy].id, sells[next_sell].id)
+    proof trading_the_firsts_keeps_the_rules(before, start, self, quote, trades, trade)
 
-    trades.push(Trade { buyer, seller, quantity })
-    done += quantity
-    if @left_of(buyer) == 0 { next_buy += 1 }
-    if @left_of(seller) == 0 { next_sell += 1 }
+    trades.push(trade)
+    done += trade.quantity
+    if @left_of(trade.buyer) == 0 { next_buy += 1 }
+    if @left_of(trade.seller) == 0 { next_sell += 1 }
   }
 
   trades
+}
+
+// Trades the smaller of what a buy and a sell have left.
+fn Book.trade_pair(edit self, buyer: OrderId, seller: OrderId) -> Trade {
+  proved require @order(buyer)?.side == :buy and @order(seller)?.side == :sell
+  claim result.buyer == buyer and result.seller == seller and is_one_trade(old self, self, result)
+
+  quantity = min(@left_of(buyer), @left_of(seller))
+  @resize(buyer, @left_of(buyer) - quantity)
+  @resize(seller, @left_of(seller) - quantity)
+  Trade { buyer, seller, quantity }
 }
 
 // Takes away a side's market orders, and returns them in rank order.
