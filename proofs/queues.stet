@@ -109,11 +109,16 @@ proof fn first_is_most_willing(book: Book, side: Side, id: OrderId, price: Price
   spec willing = book.depth.willing(side, price)
   claim if may_trade(book, id, side, price) { willing >= book.left_of(id) } else { willing == 0 }
 
-  spec at = book.entries.position_of(id.slot)
-  prove book.order(id) == book.orders()[at]
   if may_trade(book, id, side, price) {
+    spec at = book.entries.position_of(id.slot)
+    prove book.order(id) == book.orders()[at]
     willing_order_is_counted(book.orders(), at, price)
   } else if willing > 0 {
+    // Any order that would trade at this price would rank ahead of one that wouldn't.
+    prove every other: OrderId {
+      if may_trade(book, other, side, price) { is_ahead(book, other, id) }
+    }
+
     some_order_is_willing(book, side, price)
   }
 }
