@@ -51,21 +51,8 @@ pub fn best_quote(depth: Depth, reference: Price) -> Quote {
   at_reference = find_quote(depth, reference)
   tree = depth.tree else return at_reference
   best_level = best_in(tree, depth.market, depth, reference)
-  prove at_reference == quote_at(depth, reference)
-    and best_level == quote_at(depth, best_level.price)
-  if at_reference.beats(best_level, reference) {
-    prove every level in tree.levels() {
-      at_reference.beats(quote_at(depth, level.price), reference)
-    } by {
-      if level.price != best_level.price {
-        beating_carries_over(depth, reference, best_level.price, level.price, reference)
-      }
-    }
-
-    at_reference
-  } else {
-    best_level
-  }
+  proof better_of_the_two_is_best(at_reference, best_level, depth, reference)
+  if at_reference.beats(best_level, reference) { at_reference } else { best_level }
 }
 
 // Returns the quote at any price, by going down the tree once.
@@ -102,7 +89,7 @@ fn best_in(tree: Tree, outside: Totals, depth: Depth, reference: Price) -> Quote
   claim is_exact(result, depth)
   claim is_best_of(result, tree.levels(), depth, reference)
 
-  proof willing_at_the_ends(tree, tree.first().price)
+  proof end_quotes_are_exact(tree, outside, depth)
   :branch(branch) = tree else return lowest_quote(tree, outside)
   Branch { low, high, .. } = branch
 
@@ -111,12 +98,11 @@ fn best_in(tree: Tree, outside: Totals, depth: Depth, reference: Price) -> Quote
   outside_low = Totals { ..outside, buy: outside.buy + high.totals().buy }
   outside_high = Totals { ..outside, sell: outside.sell + low.totals().sell }
   proof halves_have_outsides(branch, outside, outside_low, outside_high, depth)
-  proof willing_at_the_ends(low, low.last().price)
-  proof willing_at_the_ends(high, high.first().price)
+  proof end_quotes_are_exact(low, outside_low, depth)
+  proof end_quotes_are_exact(high, outside_high, depth)
 
   below = highest_quote(low, outside_low)
   above = lowest_quote(high, outside_high)
-  prove below == quote_at(depth, low.last().price) and above == quote_at(depth, high.first().price)
   if above.beats(below, reference) {
     best = best_in(high, outside_high, depth, reference)
     proof best_of_a_half(branch, true, best, depth, reference)

@@ -1,6 +1,41 @@
 // Why the search in auction.stet ends at the best price, though it passes most levels by.
 part of auction
 
+// The reference only has to be compared with the best level.
+proof fn better_of_the_two_is_best(
+  at_reference: Quote,
+  best_level: Quote,
+  depth: Depth,
+  reference: Price,
+) {
+  require is_in_range(reference) and at_reference == quote_at(depth, reference)
+  require best_level == quote_at(depth, best_level.price)
+  require is_best_of(best_level, depth.all_levels(), depth, reference)
+
+  spec is_reference = at_reference.beats(best_level, reference)
+  claim is_best(if is_reference { at_reference } else { best_level }, depth, reference)
+
+  if is_reference {
+    prove every level in depth.all_levels() {
+      at_reference.beats(quote_at(depth, level.price), reference)
+    } by {
+      if level.price != best_level.price {
+        beating_carries_over(depth, reference, best_level.price, level.price, reference)
+      }
+    }
+  }
+}
+
+proof fn end_quotes_are_exact(tree: Tree, outside: Totals, depth: Depth) {
+  require can_add_outside(tree, outside) and is_outside(outside, tree, depth)
+
+  claim lowest_quote(tree, outside) == quote_at(depth, tree.first().price)
+  claim highest_quote(tree, outside) == quote_at(depth, tree.last().price)
+
+  willing_at_the_ends(tree, tree.first().price)
+  willing_at_the_ends(tree, tree.last().price)
+}
+
 proof fn halves_have_outsides(
   branch: Branch,
   outside: Totals,
