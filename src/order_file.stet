@@ -32,7 +32,8 @@ pub table Mistake | message: Str {
   bad_price       | "the price has to be the word market, or {price_form}"
 }
 
-// Returns none for a blank line or a comment.
+// Returns none for a blank line or a comment. Of several mistakes, it fails with the first that it
+// comes to, so the order in which it reads the words decides the message.
 pub fn parse_line(line: [u8]) -> Command? {
   // An editor shows what follows a CR as another line, which a comment here would swallow.
   if line.trim_chars("\r").has('\r') { fail Mistake.bad_ending }
@@ -43,28 +44,31 @@ pub fn parse_line(line: [u8]) -> Command? {
     ["open"] => :open
     ["orders"] => :orders
     ["cancel", name] => :change(:cancel(parse_name(name)))
-    ["amend", name, quantity] =>
-      :change(:amend(parse_name(name), parse_quantity(quantity) else fail Mistake.bad_quantity))
+    ["amend", name, quantity] => :change(:amend(parse_name(name), parse_quantity(quantity)))
     [side, name, quantity, price] => {
-      order = parse_order(side, quantity, price)
+      order = Order {
+        side: parse_side(side),
+        quantity: parse_quantity(quantity),
+        kind: parse_kind(price),
+      }
+
       :change(:add(parse_name(name), order))
     }
     else => fail Mistake.bad_form
   }
 }
 
+// Each of these reads one word, and fails with that word's own mistake.
+
+fn parse_side(word: Str) -> Side { Side.from_name(word) else fail Mistake.bad_form }
+
 fn parse_name(word: Str) -> Name { Name.of(word) else fail Mistake.bad_name }
 
-fn parse_order(side: Str, quantity: Str, price: Str) -> Order {
-  Order {
-    side: Side.from_name(side) else fail Mistake.bad_form,
-    quantity: parse_quantity(quantity) else fail Mistake.bad_quantity,
-    kind: parse_kind(price) else fail Mistake.bad_price,
-  }
+fn parse_quantity(word: Str) -> Quantity {
+  number = word.parse_digits(10) else fail Mistake.bad_quantity
+  Quantity.of(number) else fail Mistake.bad_quantity
 }
 
-fn parse_quantity(word: Str) -> Quantity? { Quantity.of(try word.parse_digits(10)) }
-
-fn parse_kind(word: Str) -> Kind? {
-  if word == "market" { :market } else { :limit(try Price.read(word)) }
+fn parse_kind(word: Str) -> Kind {
+  if word == "market" { :market } else { :limit(Price.read(word) else fail Mistake.bad_price) }
 }
