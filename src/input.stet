@@ -5,15 +5,39 @@ import system
 
 const utf8_bom = "\u{feff}"
 
-// Passes on each line, without its ending, until there's nothing more to read. That includes what
-// a file gains meanwhile, which an `io.Reader` would leave out.
-pub fn for_each_line<E>(path: Path?, handle: fn([u8]) fails E) {
+// Passes on each line's number, from 1, and the line without its ending, until there's nothing more
+// to read. A byte-order mark at the start is left out.
+//
+// There are two ways to read. A file is read here, by offset, since std's readers of files stop at
+// the size that it had at first, and it may be growing. But standard input can't be opened as a
+// file if it's a pipe or a terminal, is partly read or is also open for writing. Then std reads it
+// in order, which does go on to its real end.
+pub fn for_each_line<E>(path: Path?, handle: fn(Int, [u8]) fails E) {
   opened: io.File? = if path is some(name) { io.open(name) } else { io.open_stdin() }
-  file = take opened else return io.each_stdin_line(handle)
+  match take opened {
+    some(file) => for_each_file_line(file, handle)
+    none => for_each_stdin_line(handle)
+  }
+}
+
+fn for_each_stdin_line<E>(handle: fn(Int, [u8]) fails E) {
+  var number = 0
+  io.each_stdin_line(line => {
+    number += 1
+    handle(number, line)
+  })
+}
+
+fn for_each_file_line<E>(take file: io.File, handle: fn(Int, [u8]) fails E) {
   var source = Source.new(file), lines = LineReader.new(system.no_limit)
   while source.next_line(edit lines) {
     line = lines.line()
-    handle(if lines.number == 1 { line.strip_prefix(utf8_bom) else line } else { line })
+
+    // `io.each_stdin_line` drops a byte-order mark by itself, but a LineReader keeps every byte.
+    handle(
+      lines.number,
+      if lines.number == 1 { line.strip_prefix(utf8_bom) else line } else { line },
+    )
   }
 }
 

@@ -39,7 +39,8 @@ test "however a file grows, each line is taken as it stands when its turn comes"
   }
 
   var lines = List<Text>()
-  for_each_line(if is_named { "orders" } else { none }, line => {
+  for_each_line(if is_named { "orders" } else { none }, (number, line) => {
+    expect number == lines.size + 1
     Fs.files["orders"].extend(additions.get(lines.size) else "")
     lines.push(line.utf8_lossy())
   })

@@ -12,7 +12,7 @@ import ../opening_price { Refusal }
 import ./input
 import ./order_file { Command, Mistake }
 import ./orders { Price }
-import ./replay { NameTaken, Replay }
+import ./replay { NameTaken, Replay, describe }
 
 // Replays an order file, and prints the indicative opening price after each change. Each line is
 // "buy NAME QUANTITY PRICE", "sell NAME QUANTITY PRICE", "amend NAME QUANTITY" or "cancel NAME".
@@ -60,35 +60,42 @@ fn main() -> u8 {
 
 fn run() -> u8 {
   options = cli.read<Options>("opening-price") catch e { return cli.report(e) }
-  var auction = Replay.new(options.reference.price), line_number = 0, exit_code: u8 = 0
-  input.for_each_line(options.file?.path(), line => {
-    line_number += 1
-    command = order_file.parse_line(line) else return
-    obey(edit auction, command, text => Console.print("{line_number}: {text}")) catch e {
+  replay_file(options.file?.path(), options.reference.price) catch e {
+    match e {
+      BadLine(bad) => report_line(exit_bad_input, bad.line_number, bad.mistake.message)
+      io.Error(reason) => io.report(exit_bad_input, "opening-price: {reason}")
+    }
+  }
+}
+
+data BadLine { line_number: Int, mistake: Mistake }
+
+// Goes on after a refused change, and returns the exit code. It fails at a line that it can't read,
+// since every later price might be wrong.
+fn replay_file(path: Path?, reference: Price) -> u8 {
+  var replay = Replay.new(reference), exit_code: u8 = 0
+  input.for_each_line(path, (line_number, line) => {
+    parsed = order_file.parse_line(line) catch mistake { fail BadLine { line_number, mistake } }
+    command = parsed else return
+    obey(edit replay, command, text => Console.print("{line_number}: {text}")) catch e {
       exit_code = report_line(exit_refused, line_number, match e {
         Refusal(refusal) => "refused: {refusal.message}"
         NameTaken(_) => "refused: an earlier order has that name"
       })
     }
-  }) catch e {
-    // The replay stops at a line that it can't read, since every later price might be wrong.
-    return match e {
-      Mistake(mistake) => report_line(exit_bad_input, line_number, mistake.message)
-      io.Error(reason) => io.report(exit_bad_input, "opening-price: {reason}")
-    }
-  }
+  })
 
   exit_code
 }
 
-fn obey(edit auction: Replay, command: Command, print: fn(Str)) {
+fn obey(edit replay: Replay, command: Command, print: fn(Str)) {
   match command {
-    :change(change) => auction.apply(change)
-    :open => auction.open(print)
-    :orders => return auction.list_orders(print)
+    :change(change) => replay.apply(change)
+    :open => replay.open(print)
+    :orders => return replay.list_orders(print)
   }
 
-  print(replay.describe(auction.book.indicative()))
+  print(describe(replay.book.indicative()))
 }
 
 fn report_line(exit_code: u8, line_number: Int, message: Str) -> u8 {
