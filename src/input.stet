@@ -31,13 +31,10 @@ fn for_each_stdin_line<E>(handle: fn(Int, [u8]) fails E) {
 fn for_each_file_line<E>(take file: io.File, handle: fn(Int, [u8]) fails E) {
   var source = Source.new(file), lines = LineReader.new(system.no_limit)
   while source.next_line(edit lines) {
-    line = lines.line()
-
     // `io.each_stdin_line` drops a byte-order mark by itself, but a LineReader keeps every byte.
-    handle(
-      lines.number,
-      if lines.number == 1 { line.strip_prefix(utf8_bom) else line } else { line },
-    )
+    raw = lines.line()
+    line = if lines.number == 1 { raw.strip_prefix(utf8_bom) else raw } else { raw }
+    handle(lines.number, line)
   }
 }
 

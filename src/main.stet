@@ -12,7 +12,8 @@ import ../opening_price { Refusal }
 import ./input
 import ./order_file { Command, Mistake }
 import ./orders { Price }
-import ./replay { NameTaken, Replay, describe }
+import ./output
+import ./replay { NameTaken, Replay }
 
 // Replays an order file, and prints the indicative opening price after each change. Each line is
 // "buy NAME QUANTITY PRICE", "sell NAME QUANTITY PRICE", "amend NAME QUANTITY" or "cancel NAME".
@@ -33,7 +34,7 @@ Reference is Shown {
 }
 
 Reference is FromText {
-  misfit = "has to be {order_file.price_form}"
+  misfit = output.bad_reference
 
   fn read(text: Str) -> Reference? { Reference { price: try Price.read(text) } }
 }
@@ -53,18 +54,17 @@ fn main() -> u8 {
   match Stdout.flush() {
     :done => exit_code
     :failed(:closed) => exit_reader_gone
-    :failed(reason) =>
-      io.report(exit_lost_output, "opening-price: couldn't write its standard output: {reason}")
+    :failed(reason) => io.report(exit_lost_output, output.lost_output(reason))
   }
 }
 
 fn run() -> u8 {
-  options = cli.read<Options>("opening-price") catch e { return cli.report(e) }
+  options = cli.read<Options>(output.command_name) catch e { return cli.report(e) }
   replay_file(options.file?.path(), options.reference.price) catch e {
-    match e {
-      BadLine(bad) => report_line(exit_bad_input, bad.line_number, bad.mistake.message)
-      io.Error(reason) => io.report(exit_bad_input, "opening-price: {reason}")
-    }
+    io.report(exit_bad_input, match e {
+      BadLine(bad) => output.bad_line(bad.line_number, bad.mistake)
+      io.Error(error) => output.unreadable_input(error)
+    })
   }
 }
 
@@ -77,10 +77,10 @@ fn replay_file(path: Path?, reference: Price) -> u8 {
   input.for_each_line(path, (line_number, line) => {
     parsed = order_file.parse_line(line) catch mistake { fail BadLine { line_number, mistake } }
     command = parsed else return
-    obey(edit replay, command, text => Console.print("{line_number}: {text}")) catch e {
-      exit_code = report_line(exit_refused, line_number, match e {
-        Refusal(refusal) => "refused: {refusal.message}"
-        NameTaken(_) => "refused: an earlier order has that name"
+    obey(edit replay, line_number, command) catch e {
+      exit_code = io.report(exit_refused, match e {
+        Refusal(refusal) => output.refused(line_number, refusal)
+        NameTaken(_) => output.name_taken(line_number)
       })
     }
   })
@@ -88,16 +88,16 @@ fn replay_file(path: Path?, reference: Price) -> u8 {
   exit_code
 }
 
-fn obey(edit replay: Replay, command: Command, print: fn(Str)) {
+fn obey(edit replay: Replay, line_number: Int, command: Command) {
   match command {
-    :change(change) => replay.apply(change)
-    :open => replay.open(print)
-    :orders => return replay.list_orders(print)
+    :change(change) => {
+      replay.apply(change)
+      output.print_indicative(line_number, replay)
+    }
+    :open => {
+      opening = replay.open()
+      output.print_opening(line_number, replay, opening)
+    }
+    :orders => output.print_orders(line_number, replay)
   }
-
-  print(describe(replay.book.indicative()))
-}
-
-fn report_line(exit_code: u8, line_number: Int, message: Str) -> u8 {
-  io.report(exit_code, "opening-price: line {line_number}: {system.unquoted_line(message)}")
 }

@@ -107,7 +107,7 @@ test "a line that can't be read stops the replay" with scenarios {
     expect run_command("-r 10", input: "buy a 5 10\nsell b 0 10\nsell c 5 10\n") == CommandResult {
       exit_code: 2,
       stdout: "1: no price\n",
-      stderr: "opening-price: line 2: {Mistake.bad_quantity.message}\n",
+      stderr: "opening-price: line 2: {output.explanation(:bad_quantity)}\n",
     }
   })
 }
@@ -118,7 +118,7 @@ test "a line that can't be read gives 2, even after a refusal" with scenarios {
     expect run.exit_code == 2 and run.stdout == "2: no price\n"
     expect run.stderr.lines() == [
       "opening-price: line 1: refused: {Refusal.not_resting.message}",
-      "opening-price: line 3: {Mistake.bad_form.message}",
+      "opening-price: line 3: {output.explanation(:bad_form)}",
     ]
   })
 }
@@ -132,8 +132,10 @@ test "a line with several mistakes is told of one" with scenarios {
   )
 
   with_tool(() => {
-    expect run_command("-r 10", input: line)
-      == CommandResult { exit_code: 2, stderr: "opening-price: line 1: {mistake.message}\n" }
+    expect run_command("-r 10", input: line) == CommandResult {
+      exit_code: 2,
+      stderr: "opening-price: line 1: {output.explanation(mistake)}\n",
+    }
   })
 }
 

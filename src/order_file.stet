@@ -14,23 +14,7 @@ pub type Change =
 
 pub type Command = change(Change) | open | orders
 
-// What `Price.read` accepts, for any message that refuses a price.
-pub const price_form = "a number with at most 8 decimal places and within 92233720368 of 0, "
-  + "written with no commas, and with an exponent of at most three digits if it has one"
-
-const quantity_form = "a whole number from 1 to 9223372036854775807, written in digits alone"
-
-const forms = "buy or sell with a name, a quantity and a price, amend with a name and a quantity, "
-  + "cancel with a name, or open or orders alone"
-
-pub table Mistake | message: Str {
-  not_utf8        | "the line isn't UTF-8"
-  bad_ending      | "lines have to end with LF or CR LF, and not with CR alone"
-  bad_form        | "expected {forms}"
-  bad_name        | "a name can't have a control character, or any kind of space or line break"
-  bad_quantity    | "the quantity has to be {quantity_form}"
-  bad_price       | "the price has to be the word market, or {price_form}"
-}
+pub type Mistake = not_utf8 | bad_ending | bad_form | bad_name | bad_quantity | bad_price
 
 // Returns none for a blank line or a comment. Of several mistakes, it fails with the first that it
 // comes to, so the order in which it reads the words decides the message.

@@ -1,10 +1,9 @@
-// Applies an order file's lines to a book, and words what comes of them.
+// Applies an order file's changes to a book, and keeps the name of each order.
 import ../opening_price {
-  Book, OrderId, Refusal, Remainder, Trade, fits, fits_in_place_of, is_one_more, is_replaced,
+  Book, Opening, OrderId, Refusal, fits, fits_in_place_of, is_one_more, is_replaced,
 }
 import ./order_file { Change }
-import ./orders { Order, Price, Side }
-import ./quotes { Quote }
+import ./orders { Order, Price }
 
 pub type Replay {
   pub readonly book: Book,
@@ -32,8 +31,14 @@ pub type Replay {
 // The resting order that has this name.
 pub spec fn Replay.order(self, name: Text) -> Order? { @book.order(try @ids.get(name)) }
 
-spec fn Replay.has_name(self, id: OrderId) -> Bool {
+pub spec fn Replay.has_name(self, id: OrderId) -> Bool {
   0 <= id.serial < @ids.size and @ids.value_at(id.serial) == id
+}
+
+// Whether every order that traded or expired has a name, though it may no longer be resting.
+pub spec fn Replay.has_names_for(self, opening: Opening) -> Bool {
+  (every trade in opening.trades { @has_name(trade.buyer) and @has_name(trade.seller) })
+    and every expired in opening.expired { @has_name(expired.id) }
 }
 
 pub spec fn Replay.is_taken(self, name: Text) -> Bool { @ids.has(name) }
@@ -112,45 +117,15 @@ pub fn Replay.apply(edit self, change: Change) {
   }
 }
 
-fn Replay.name_of(self, id: OrderId) -> Str {
+pub fn Replay.open(edit self) -> Opening {
+  claim @has_names_for(result)
+
+  @book.open()
+}
+
+pub fn Replay.name_of(self, id: OrderId) -> Str {
   proved require @has_name(id)
   claim @ids.get(result) == id
 
   @ids.key_at(id.serial)
 }
-
-// Opens the book, and prints the opening price, the trades and what expired.
-pub fn Replay.open(edit self, print: fn(Str)) {
-  opening = @book.open()
-  print(match opening.quote {
-    some(quote) => "open price {price_text(quote.price)} volume {quote.volume()}"
-    none => "open no trade"
-  })
-
-  for Trade { buyer, seller, quantity } in opening.trades {
-    print("trade {@name_of(buyer)} {@name_of(seller)} {quantity}")
-  }
-
-  for Remainder { id, order } in opening.expired {
-    print("expired {@name_of(id)} {order.quantity}")
-  }
-}
-
-// Prints the resting orders, the buys first.
-pub fn Replay.list_orders(self, print: fn(Str)) {
-  if @book.entries.size() == 0 { print("no orders") }
-  for side in Side.all {
-    for Remainder { id, order } in @book.ranked(side) {
-      price = if order.kind is :limit(limit) { price_text(limit) } else { "market" }
-      print("{side.name} {@name_of(id)} {order.quantity} {price}")
-    }
-  }
-}
-
-pub fn describe(indicative: Quote?) -> Text {
-  quote = indicative else return "no price"
-  text = "price {price_text(quote.price)} volume {quote.volume()} imbalance {quote.imbalance()}"
-  if quote.pressure() is some(side) { "{text} {side.name}" } else { text }
-}
-
-fn price_text(price: Price) -> Text { price.text().without_trailing_zeros() }

@@ -2,6 +2,7 @@
 import server/scenarios
 import ../main { expect_printed }
 import ../order_file { Mistake }
+import ../output
 
 test "an amend publishes once, whether it's to less, to more or to the same" with scenarios {
   expect_printed(
@@ -91,6 +92,6 @@ test "an amend that can't be read stops the replay" with scenarios {
     "buy a 5 10, {line}, orders",
     "1: no price",
     exit_code: 2,
-    stderr: "opening-price: line 2: {mistake.message}\n",
+    stderr: "opening-price: line 2: {output.explanation(mistake)}\n",
   )
 }
