@@ -20,10 +20,7 @@
 
 ## Other rules
 - When tied prices have pressure from both sides, the highest that leaves buyers over and the lowest that leaves sellers over stay in, and nearness to the reference decides between those two.
-- Prices may be zero or negative, as they are in some markets.
-- An order file can use a name only once, even if its order was cancelled, filled or expired, so that a repeated cancel can't take away a newer order. So the command's memory grows with every name.
 - An order that was refused doesn't use up its name, and if that name was taken, a later amend or cancel means the earlier order.
-- Every accepted change prints a line, even if the price is the same as before. A refused one prints no price.
 - Names are compared exactly, so `a` and `A` are different orders.
 - A price may have a sign, an exponent of up to three digits or spare zeros, as in `+5`, `1e3` and `1.000000000`. One that has a comma, or would have to be rounded, is refused.
 - `--reference` takes the same numbers as an order's price. The message that refuses either gives the decimal places, the range, and the rules on commas and exponents.

@@ -1,32 +1,18 @@
 # Live indicative opening price
 
-A library that keeps an exchange's pre-open orders and the depth at each price level. After each change it republishes the price at which the book would open, and the volume that would match there. It can then open the book, and say who trades with whom and what's left. A small command replays an order file through it.
+Before an exchange opens, it collects orders without trading them, and then matches them all at one price. This project works out the *indicative opening price*, which is the price at which the book would open if the auction ended now, and the volume that would match there. It republishes both whenever an order is added, amended or cancelled. It can also open the book, and say who trades with whom and what's left.
 
-Of the reference price and the limit prices in the book, it picks:
-1. the one that matches the most volume,
-2. then the one with the smallest imbalance,
-3. then the higher of two that both leave buyers over, or the lower of two that both leave sellers over,
-4. then the one nearest the reference price, and the higher of two that are equally near.
+It's meant for the operators of a simulated exchange, and for the vendors who display its data. It's a library, written in Stet, with a small command that replays a file of orders.
 
-The reference competes wherever it lies, and has no other advantage. It doesn't become a level, and no other price between the levels is considered. So a book of market orders alone matches at the reference. If nothing would match, there's no price.
+The choice of price, the ranks of the orders and how much each trades at an open are proved for every book. Reading the order file and printing the results are only tested. The last two sections give the details.
 
-Volume comes first, so a far-off order that adds any still sets the price. If 1,000 are bought and 1,100 sold at market, with a reference of 100, a buy of 1 at 0.01 opens them all at 0.01.
+## Try it
+In this folder, build the command and replay the demo. The reference price is usually the previous close, and helps to break ties.
 
-## The open
-On each side, market orders rank first, then better limits, and then earlier arrivals. An order that an amend made larger counts as arriving at that amend. The book opens at the published price, for the published volume. The first-ranked buy and sell trade the smaller of what each has left, and so on down both sides until that volume is done. If there's no price, nothing trades.
-
-A filled order is gone, and a partly filled limit order rests with what's left, under its id, name and rank. What's left of any market order expires, even if nothing traded. If anything traded, the opening price becomes the reference. The book goes on taking orders, amends and cancels, and can be opened again.
-
-## Amends
-An amend sets what's left of a resting order, limit or market, to a new quantity, whatever has already traded. The order keeps its id, name, side and price. It also keeps its place if the quantity is smaller or the same. If it's larger, the whole order goes behind the others on the same terms, so that added shares never trade before ones that were entered earlier.
-
-An amend is refused if the order isn't resting, or if its side's total would pass 2^63 - 1 with the new quantity in place of the old.
-
-## The command
     stet build
     tmp/main --reference 10 demo/orders.txt
 
-With no file, it reads standard input. On a pipe, all that a line prints comes out before the command waits for more. The demo's file has these lines:
+The demo's file has these lines:
 
     # side, name, quantity, price
     buy ann 300 10.10
@@ -35,8 +21,12 @@ With no file, it reads standard input. On a pipe, all that a line prints comes o
     buy di 150 10.05
     sell eve 250 10.05
     cancel ann
+    amend di 120
+    buy flo 500 market
+    open
+    orders
 
-Each change prints its line number, what's published, and the side that would be left over:
+The command prints this, where each line starts with the number of the line that it answers:
 
     2: no price
     3: price 10.1 volume 200 imbalance 100 buy
@@ -44,28 +34,57 @@ Each change prints its line number, what's published, and the side that would be
     5: price 10.1 volume 300 imbalance 0
     6: price 10.05 volume 450 imbalance 100 sell
     7: price 10 volume 150 imbalance 150 sell
+    8: price 10 volume 120 imbalance 180 sell
+    9: price 10.05 volume 550 imbalance 70 buy
+    10: open price 10.05 volume 550
+    10: trade flo cy 100
+    10: trade flo bob 200
+    10: trade flo eve 200
+    10: trade di eve 50
+    10: no price
+    11: buy di 70 10.05
 
-Two more lines are each a single word. `open` opens the book, and prints the price or `open no trade`, each trade's buyer, seller and quantity, each market order that expired, and what's now published. `orders` lists the resting buys and then the sells, in rank order, or prints `no orders`. If `buy flo 500 market`, `open` and `orders` followed the demo's lines, they would print:
+After line 3, the book would open at 10.1, where 200 shares would match and buyers would have 100 left over. Line 10 opens it, and each trade gives a buyer, a seller and a quantity. Nothing that's left could match, so there's then no price. Line 11 lists the one order that still rests.
 
-    8: price 10.05 volume 550 imbalance 100 buy
-    9: open price 10.05 volume 550
-    9: trade flo cy 100
-    9: trade flo bob 200
-    9: trade flo eve 200
-    9: trade di eve 50
-    9: no price
-    10: buy di 100 10.05
+## The command
+`tmp/main --reference PRICE [FILE]` replays an order file. With no file, it reads standard input.
 
-The line `amend NAME QUANTITY`, as in `amend di 80`, amends an order. It prints what's then published, as any other change does.
+| Line | What it does | What it prints |
+|-|-|-|
+| `buy NAME QUANTITY PRICE` or `sell NAME QUANTITY PRICE` | It adds an order. PRICE is its limit, or the word `market`. | The price, the volume, the imbalance and any side that would be left over, or `no price`. |
+| `amend NAME QUANTITY` | It sets what's left of that order. | The same. |
+| `cancel NAME` | It takes that order away. | The same. |
+| `open` | It opens the book. | The opening price or `open no trade`, each trade, each market order that expired, and what's now published. |
+| `orders` | It changes nothing. | The resting buys and then the sells, in rank order, or `no orders`. |
 
-A name is any word that has no control character (U+0000 to U+001F, or U+007F to U+009F), and no other space or line break (U+00A0, U+1680, U+2000 to U+200A, U+2028, U+2029, U+202F, U+205F or U+3000). A line with any other name can't be read. A name may have other invisible characters, such as U+FEFF, at which JavaScript's `\s` splits words, and U+202E, which changes the direction of the text after it. A quantity is a whole number from 1, written in digits alone. A price has up to 8 decimal places, and is within about 92 billion of zero. Blank lines and lines that begin with `#` are skipped. Lines end with LF or CR LF, and one with a CR inside it can't be read. A last line with no ending is taken as it stands, since the input can't show that it was cut short. So a feed that stops partway through `sell b 5 10.05` may leave a sell at 1.
+Every accepted change prints a line, even if the price is the same as before. Blank lines and lines that begin with `#` are skipped.
 
-A file that grows during the replay is read on until nothing more is found, whether it's named or is standard input. The command doesn't then wait for more. So if it catches up with the writer, it ends there, and takes a half-written last line as it stands. For a live feed, use a pipe, as in `tail -n +1 -f FILE | tmp/main --reference 10`.
+For a live feed, use a pipe, as in `tail -n +1 -f FILE | tmp/main --reference 10`. All that a line prints comes out before the command waits for more.
 
-A refused change is reported on standard error, the replay goes on, and the exit code is 1. A line that can't be read stops the replay with 2, as does a wrong option or a missing file. If any output can't be written, as on a full disk, the command says so on standard error and exits with 101, in place of 0, 1 or 2. If the output's reader has gone, it exits quietly with 141.
+### Exit codes
+| Code | What it means |
+|-|-|
+| 0 | Every change was accepted. |
+| 1 | A change was refused. It was reported on standard error and printed no price, and the replay went on. |
+| 2 | The replay stopped at a line that couldn't be read, or an option was wrong, or the file couldn't be read. |
+| 101 | Some output couldn't be written, as on a full disk. The command says so on standard error, and gives this in place of 0, 1 or 2. |
+| 141 | The output's reader had gone. The command says nothing. |
+
+### Limits
+**Memory.** The command's memory grows with every name, even once that name's order has gone. A million adds, each of which was then cancelled, took 86 MB. Allow for that if you leave it running on a live feed.
+
+**Names.** A file can use a name only once, even after its order is cancelled, filled or expired, so that a repeated cancel can't take away a newer order. A name is any word that has no control character (U+0000 to U+001F, or U+007F to U+009F), and no other space or line break (U+00A0, U+1680, U+2000 to U+200A, U+2028, U+2029, U+202F, U+205F or U+3000). A line with any other name can't be read.
+
+A name may have other invisible characters, and is printed as it is. So a display that splits words at U+FEFF, as JavaScript's `\s` does, can read one name as several words, and a mark such as U+202E can change the direction in which the rest of a line is shown.
+
+**Numbers.** A quantity is a whole number from 1, written in digits alone. Each side's total can't pass 2^63 - 1, so a change that would take it further is refused. A price may be zero or negative. It has up to 8 decimal places, and is within about 92 billion of zero.
+
+**Line endings.** Lines end with LF or CR LF, and one with a CR inside it can't be read. A last line with no ending is taken as it stands, since the input can't show that it was cut short. So a feed that stops partway through `sell b 5 10.05` may leave a sell at 1.
+
+**Growing files.** A file that grows during the replay is read on until nothing more is found, whether it's named or is standard input. The command doesn't then wait for more. So if it catches up with the writer, it ends there, and takes a half-written last line as it stands.
 
 ## The library
-Add it to your project with `stet add DIR exchange/opening_price`, where DIR is this folder, and write `may use Random` below its entry in your package.stet. Then use it as demo/main.stet does:
+Add the library to your project with `stet add DIR exchange/opening_price`, where DIR is this folder, and write `may use Random` below its entry in your package.stet. Then use it as demo/main.stet does:
 
     import exchange/opening_price { Book, Order }
 
@@ -89,8 +108,30 @@ A book refuses another book's ids, which it tells from its own by a 63-bit tag t
 
 An add, an amend or a cancel takes time in proportion to the logarithm of the number of levels. Replaying a million changes took a little over a second with 2,000 levels, and 4 to 5 seconds and 300 MB when nearly every order had a price of its own. An open or a listing sorts the resting orders. With a million at as many prices, an open took under 2 seconds and 100 MB more, and a listing less than that.
 
+## The auction's rules
+### How the price is chosen
+The candidates are the reference price and the limit prices in the book. Of those, the book picks:
+1. the one that matches the most volume,
+2. then the one with the smallest imbalance,
+3. then the higher of two that both leave buyers over, or the lower of two that both leave sellers over,
+4. then the one nearest the reference price, and the higher of two that are equally near.
+
+The reference competes wherever it lies, and has no other advantage. It doesn't become a level, and no other price between the levels is considered. So a book of market orders alone matches at the reference. If nothing would match, there's no price.
+
+Volume comes first, so a far-off order that adds any still sets the price. If 1,000 are bought and 1,100 sold at market, with a reference of 100, a buy of 1 at 0.01 opens them all at 0.01.
+
+### The open
+On each side, market orders rank first, then better limits, and then earlier arrivals. An order that an amend made larger counts as arriving at that amend. The book opens at the published price, for the published volume. The first-ranked buy and sell trade the smaller of what each has left, and so on down both sides until that volume is done. If there's no price, nothing trades.
+
+A filled order is gone, and a partly filled limit order rests with what's left, under its id, name and rank. What's left of any market order expires, even if nothing traded. If anything traded, the opening price becomes the reference. The book goes on taking orders, amends and cancels, and can be opened again.
+
+### Amends
+An amend sets what's left of a resting order, limit or market, to a new quantity, whatever has already traded. The order keeps its id, name, side and price. It also keeps its place if the quantity is smaller or the same. If it's larger, the whole order goes behind the others on the same terms, so that added shares never trade before ones that were entered earlier.
+
+An amend is refused if the order isn't resting, or if its side's total would pass 2^63 - 1 with the new quantity in place of the old.
+
 ## What's proved
-These hold for every book, after any adds, amends, cancels and opens. The claims are in opening_price.stet, opening.stet, ranking.stet, rules.stet, src/laws.stet, src/replay.stet and src/main.stet, and the tree's are in src/level_tree.stet.
+These hold for every book, after any adds, amends, cancels and opens. `stet prove` checks them, and `stet prove --list-claims` lists the claims behind them.
 
 **Orders and levels**
 - Each level's recorded quantity equals the sum of the resting orders at that level, and so do the market orders' totals. A price has a level exactly when an order rests there.
@@ -101,7 +142,7 @@ These hold for every book, after any adds, amends, cancels and opens. The claims
 - A book refuses the ids of another book, as long as the two drew different random tags.
 
 **The price**
-- The published price is the reference or a resting order's limit, and it beats every other of those prices by the four rules above. Its volume, imbalance and pressure are those of the orders that are resting now.
+- The published price is the reference or a resting order's limit, and it beats every other of those prices by the four rules in "How the price is chosen". Its volume, imbalance and pressure are those of the orders that are resting now.
 - The price only leaves the reference to match more, to leave less over, or to follow the side that would be left over at the reference.
 - No price matches more volume, even one that's not in the book. So there's a published price whenever anything could match.
 - The published volume is enough to fill every order whose limit is better than the published price, even if the market orders on its side go first. Market orders can still be left over, when the other side has too little.
@@ -131,14 +172,17 @@ These hold for every book, after any adds, amends, cancels and opens. The claims
 - No sum of quantities or difference of prices overflows, and no index is out of range. Three counters, of a book's orders, of the turns that rank them and of a file's lines, are checked at run time instead, and would panic at 2^63.
 
 ## What's only tested
-- Reading the order file, handing its changes to the replay, the printed lines, the messages, and which exit code is given for what.
-- That the command's lines give the same ranks, opens and listings as the library's calls. The rules on ranks and the open are proved for those calls.
-- Which buyer an open pairs with which seller, and the order in which it lists trades and expiries. How much each order trades follows from what's proved.
-- That `Book.new` gives each book a different tag, and that a book and its copy refuse each other's later ids. Each fails by chance once in 2^63 pairs.
-- That a project that adds the library can be proved and released (test/library.sh and test/library_callers.sh).
-- That no name can put a control character, a space or a line break in a printed line.
-- That a file that grows is read to its end (test/growing.sh).
-- That prices, opens and listings come out as their lines arrive on a pipe (test/live.sh).
-- That an add, an amend or a cancel takes about as long with many levels as with few, and an amend about as long in a long queue as in a short one (test/scaling.sh), and that large books are listed and opened quickly (test/large_open.sh).
+`stet test --scripts` runs the tests, which cover the following.
+- The command reads each line of the order file correctly, hands its change to the replay, and gives the right lines, messages and exit code.
+- The command's lines give the same ranks, opens and listings as the library's calls. The rules on ranks and the open are proved for those calls.
+- An open pairs the right buyer with the right seller, and lists its trades and expiries in the right order. How much each order trades follows from what's proved.
+- `Book.new` gives each book a different tag, and a book and its copy refuse each other's later ids. Each of those fails by chance once in 2^63 pairs.
+- A project that adds the library can be proved and released (test/library.sh and test/library_callers.sh).
+- No name can put a control character, a space or a line break in a printed line.
+- A file that grows is read to its end (test/growing.sh).
+- Prices, opens and listings come out as their lines arrive on a pipe (test/live.sh).
+- An add, an amend or a cancel takes about as long with many levels as with few, and an amend takes about as long in a long queue as in a short one (test/scaling.sh). Large books are listed and opened quickly (test/large_open.sh).
 
-The tests also compare the book with a slow model after every step, and all that the command prints with that model, on drawn order files. slow/full_size.sh replays a million changes, lists and opens a million orders, adds to a longer file, and releases a project for each of the library's calls. slow/many_levels.sh times adds, amends and cancels in books with very many levels or one very long queue.
+The tests also compare the book with a slow model after every step, and compare all that the command prints with that model, on order files that are drawn at random.
+
+Two scripts are too slow to run with the rest. slow/full_size.sh replays a million changes, lists and opens a million orders, adds to a longer file, and releases a project for each of the library's calls. slow/many_levels.sh times adds, amends and cancels in books with very many levels or one very long queue.

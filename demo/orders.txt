@@ -5,3 +5,7 @@ sell cy 100 market
 buy di 150 10.05
 sell eve 250 10.05
 cancel ann
+amend di 120
+buy flo 500 market
+open
+orders
