@@ -79,8 +79,6 @@ proof fn some_order_is_willing(book: Book, side: Side, price: Price) {
       is some(position) {
     id = book.entries.values[position].id(book.tag, book.entries.id_at(position))
     prove may_trade(book, id, side, price)
-  } else {
-    prove book.depth.willing(side, price) == 0
   }
 }
 
@@ -111,7 +109,11 @@ proof fn first_is_most_willing(book: Book, side: Side, id: OrderId, price: Price
 
   if may_trade(book, id, side, price) {
     spec at = book.entries.position_of(id.slot)
+
+    // The order is one of those that the depth adds up.
     prove book.order(id) == book.orders()[at]
+
+    // Without this step, the proof takes a long search.
     willing_order_is_counted(book.orders(), at, price)
   } else if willing > 0 {
     // Any order that would trade at this price would rank ahead of one that wouldn't.
@@ -154,6 +156,9 @@ proof fn trading_the_firsts_keeps_the_rules(
   first_is_most_willing(start, :sell, trade.seller, quote.price)
   first_has_none_ahead(before, start, :buy, trade.buyer)
   first_has_none_ahead(before, start, :sell, trade.seller)
+
+  // Each side loses the quantity at every price where it had any, since its first order was
+  // willing.
   prove every price: Price {
     after.depth.willing(:buy, price) == max(0, start.depth.willing(:buy, price) - trade.quantity)
       and after.depth.willing(:sell, price)

@@ -119,6 +119,8 @@ proof fn beats_further_price(
 
   demand_falls_and_supply_rises(depth, min(from, next), max(from, next))
   demand_falls_and_supply_rises(depth, min(next, further), max(next, further))
+
+  // So the three quotes are in a row.
   quotes.beats_further_quote(
     quote_at(depth, from),
     quote_at(depth, next),
